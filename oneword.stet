@@ -1,0 +1,3 @@
+// Fits many variants in one fixed-width word.
+
+pub module
