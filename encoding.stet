@@ -1,0 +1,129 @@
+// One variant's tag and fields. The tag takes the highest bits of the word, and the fields follow
+// in the order that they were listed, so the last one ends at bit 0.
+
+import ./block { Bits, Block, low_mask, words_with_tag }
+import ./slot { Slot, mask_is_low, masks_are_disjoint }
+import ./variant { Variant }
+
+pub type Encoding {
+  pub readonly name: Text,
+  pub readonly slots: List<Slot>,
+  pub readonly tag_bits: Bits,
+  internal readonly block: Block,
+}
+  claim every slot in @slots { slot.shift + slot.bits <= @block.bits }
+  claim every j in 0..@slots.size {
+    every i in 0..j { @slots[i].is_apart_from(@slots[j]) }
+  }
+
+pub type PackError =
+  | wrong_count(variant: Text, expected: Int, given: Int)
+  | too_large(variant: Text, field: Text, value: u64, max_value: u64)
+
+PackError is Shown {
+  fn text(self) -> Text {
+    match self {
+      :wrong_count(variant, expected, given) =>
+        "{variant} takes {expected.with_noun("value", "values")}, but was given {given}"
+      :too_large(variant, field, value, max_value) =>
+        "{variant}.{field} can be at most {max_value}, but was given {value}"
+    }
+  }
+}
+
+internal fn Encoding.new(variant: Variant, block: Block, word_bits: Bits) -> Encoding {
+  proved require block.bits == variant.payload_bits() and block.bits <= word_bits
+
+  claim result.encodes(variant) and result.block == block
+
+  var slots = List<Slot>(), bits_below: Int = block.bits
+  for at, field in variant.fields {
+    invariant slots.size == at
+    invariant bits_below == variant.fields[at..].sum(each => each.bits) and bits_below <= block.bits
+    invariant every i, slot in slots {
+      slot.name == variant.fields[i].name and slot.bits == variant.fields[i].bits
+    }
+
+    invariant every slot in slots {
+      slot.shift + slot.bits <= block.bits
+        and (slot.shift >= bits_below or slot.shift + slot.bits == 0)
+    }
+
+    invariant every j in 0..slots.size {
+      every i in 0..j { slots[i].is_apart_from(slots[j]) }
+    }
+
+    bits_below -= field.bits
+    slots.push(Slot.new(field, bits_below))
+  }
+
+  Encoding { name: variant.name, slots, tag_bits: word_bits - block.bits, block }
+}
+
+pub fn Encoding.payload_bits(self) -> Bits { @block.bits }
+
+// Returns the number in the highest `tag_bits` bits of each of the variant's words.
+pub fn Encoding.tag(self) -> u64 {
+  if @tag_bits == 0 { 0 } else { @block.first >> @block.bits }
+}
+
+// Returns the tag as binary digits. It's empty for a variant that fills the word.
+pub fn Encoding.tag_digits(self) -> Text {
+  if @tag_bits == 0 { "" } else { @tag().to_radix(2, @tag_bits) }
+}
+
+internal fn Encoding.pack(self, values: [u64]) -> u64 fails PackError {
+  claim succeeds == @fits(values)
+  claim if succeeds { @block.has(result) }
+  claim if succeeds {
+    every i, slot in @slots { slot.read_from(result) == values[i] }
+  }
+
+  if values.size != @slots.size { fail :wrong_count(@name, @slots.size, values.size) }
+
+  var word = @block.first
+  prove every slot in @slots { (word & slot.mask) == 0 } by { tag_leaves_field_clear(@block, slot) }
+  for at, slot in @slots {
+    invariant (word & ~low_mask(@block.bits)) == @block.first
+    invariant every i in 0..at { values[i] < 1 << @slots[i].bits }
+    invariant every i in 0..at { @slots[i].read_from(word) == values[i] }
+    invariant every i in at..@slots.size { (word & @slots[i].mask) == 0 }
+
+    value = values[at]
+    if value > slot.max_value { fail :too_large(@name, slot.name, value, slot.max_value) }
+
+    placed = slot.place(value)
+    proof mask_is_low(slot, @block.bits)
+    prove ((word | placed) & slot.mask) == placed
+    prove every i, other in @slots {
+      i == at or ((word | placed) & other.mask) == (word & other.mask)
+    } by {
+      if i != at { masks_are_disjoint(slot, other) }
+    }
+
+    word |= placed
+  }
+
+  proof words_with_tag(@block, word)
+  word
+}
+
+// Whether there's one value for each field, and each is within its field's width.
+pub spec fn Encoding.fits(self, values: [u64]) -> Bool {
+  values.size == @slots.size and every i, slot in @slots { values[i] < 1 << slot.bits }
+}
+
+// Whether this has the variant's name, and its fields in their order.
+pub spec fn Encoding.encodes(self, variant: Variant) -> Bool {
+  @name == variant.name and @slots.size == variant.fields.size and every i, slot in @slots {
+    slot.name == variant.fields[i].name and slot.bits == variant.fields[i].bits
+  }
+}
+
+proof fn tag_leaves_field_clear(block: Block, slot: Slot) {
+  require slot.shift + slot.bits <= block.bits
+
+  claim (block.first & slot.mask) == 0
+
+  mask_is_low(slot, block.bits)
+}
