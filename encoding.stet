@@ -17,12 +17,16 @@ pub type Encoding {
   }
 
 pub type PackError =
+  | unknown_name(variant: Text)
+  | unknown_id(id: Int)
   | wrong_count(variant: Text, expected: Int, given: Int)
   | too_large(variant: Text, field: Text, value: u64, max_value: u64)
 
 PackError is Shown {
   fn text(self) -> Text {
     match self {
+      :unknown_name(variant) => "no variant is named {variant}"
+      :unknown_id(id) => "no variant has the id {id}"
       :wrong_count(variant, expected, given) =>
         "{variant} takes {expected.with_noun("value", "values")}, but was given {given}"
       :too_large(variant, field, value, max_value) =>

@@ -1,3 +1,71 @@
 // Fits many variants in one fixed-width word.
+//
+// A variant's tag takes all the bits that its fields leave, so a large payload gets a short tag,
+// and no tag is the start of another.
 
 pub module
+
+import ./block
+import ./catalog { Catalog, are_new }
+import ./encoding
+import ./slot
+import ./variant { pattern_count }
+
+pub type Bits = block.Bits
+pub type WordBits = catalog.WordBits
+pub type Field = variant.Field
+pub type Variant = variant.Variant
+pub type Encoding = encoding.Encoding
+pub type Slot = slot.Slot
+pub type LayoutError = catalog.LayoutError
+pub type PackError = encoding.PackError
+
+// A variant's position in the order that they were added, counting from 0. It never changes.
+pub type Id = Int
+
+pub type Layout { catalog: Catalog }
+
+// Makes a first layout. If no name is repeated, it only fails when the variants have more bit
+// patterns between them than the word has.
+pub fn Layout.new(word_bits: WordBits, variants: [Variant]) -> Layout fails LayoutError {
+  claim succeeds == (are_new(variants, []) and pattern_count(variants) <= 1 << word_bits)
+  claim if succeeds {
+    result.word_bits() == word_bits
+      and result.encodings().size == variants.size
+      and every id, each in variants { result.encodings()[id].encodes(each) }
+  }
+
+  var first = Catalog.new(word_bits)
+  first.add_all(variants)
+  Layout { catalog: first }
+}
+
+pub fn Layout.word_bits(self) -> WordBits { @catalog.word_bits }
+
+// Returns each variant's tag and bit positions, in the order of their ids.
+pub fn Layout.encodings(self) -> [Encoding] { @catalog.encodings }
+
+pub fn Layout.id_of(self, name: Str) -> Id? {
+  claim if result is some(id) {
+    0 <= id < @encodings().size and @encodings()[id].name == name
+  } else {
+    every each in @encodings() { each.name != name }
+  }
+
+  try @catalog.ids.get(name)
+}
+
+// Packs a value for each of the variant's fields, in the order that they were listed.
+pub fn Layout.pack(self, name: Str, values: [u64]) -> u64 fails PackError {
+  id = @id_of(name) else fail :unknown_name(name)
+  @pack_id(id, values)
+}
+
+// The same as `pack`, without the cost of looking up a name.
+pub fn Layout.pack_id(self, id: Id, values: [u64]) -> u64 fails PackError {
+  claim succeeds == (0 <= id < @encodings().size and @encodings()[id].fits(values))
+  claim if succeeds { result < 1 << @word_bits() }
+
+  found = @catalog.encodings.get(id) else fail :unknown_id(id)
+  found.pack(values)
+}

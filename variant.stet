@@ -19,3 +19,38 @@ pub fn Variant.payload_bits(self) -> Int {
 
   @fields.sum(field => field.bits)
 }
+
+// Returns the name of a field that has the same name as an earlier one.
+internal fn Variant.repeated_field(self) -> Str? {
+  claim (result is none) == @has_distinct_fields()
+
+  var seen = Set<Text>()
+  for at, field in @fields {
+    invariant every i in 0..at { seen.has(@fields[i].name) }
+    invariant every name in seen {
+      any i in 0..at { @fields[i].name == name }
+    }
+
+    invariant every j in 0..at {
+      every i in 0..j { @fields[i].name != @fields[j].name }
+    }
+
+    if seen.has(field.name) { return field.name }
+    seen.add(field.name)
+  }
+
+  none
+}
+
+pub spec fn Variant.has_distinct_fields(self) -> Bool {
+  every j in 0..@fields.size {
+    every i in 0..j { @fields[i].name != @fields[j].name }
+  }
+}
+
+// How many bit patterns the variants' fields have between them.
+pub spec fn pattern_count(variants: [Variant]) -> Int {
+  claim result >= 0
+
+  variants.sum(variant => 1 << variant.fields.sum(field => field.bits))
+}

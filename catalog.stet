@@ -1,0 +1,130 @@
+// Every variant that has been given a tag, and the words that are still free.
+
+import ./encoding { Encoding }
+import ./space { Space }
+import ./variant { Variant, pattern_count }
+
+pub type WordBits = Int where 1 <= it <= 64
+
+pub type Catalog {
+  pub readonly word_bits: WordBits,
+  pub readonly encodings: List<Encoding>,
+  pub readonly ids: Map<Text, Size>,
+  pub readonly space: Space,
+}
+  claim every j in 0..@encodings.size {
+    every i in 0..j { @encodings[i].block.is_apart_from(@encodings[j].block) }
+  }
+  claim every encoding in @encodings { @space.has_none_of(encoding.block) }
+  claim every encoding in @encodings { encoding.block.last < 1 << @word_bits }
+  claim every hole in @space.holes { hole.last < 1 << @word_bits }
+  claim @space.free_words + @encodings.sum(encoding => 1 << encoding.block.bits) == 1 << @word_bits
+  claim every id, encoding in @encodings { @ids.get(encoding.name) == id }
+  claim every name, id in @ids { id < @encodings.size and @encodings[id].name == name }
+
+pub type LayoutError =
+  | name_taken(variant: Text)
+  | repeated_field(variant: Text, field: Text)
+  | too_wide(variant: Text, payload_bits: Int, word_bits: Int)
+  | no_room(needed_words: i128, free_words: i128)
+
+LayoutError is Shown {
+  fn text(self) -> Text {
+    match self {
+      :name_taken(variant) => "another variant is already named {variant}"
+      :repeated_field(variant, field) => "{variant} has two fields named {field}"
+      :too_wide(variant, payload_bits, word_bits) =>
+        "the fields of {variant} take {payload_bits} bits, but a word has {word_bits}"
+      :no_room(needed, free) => "too few words are free: the variants need {needed}, of {free} left"
+    }
+  }
+}
+
+pub fn Catalog.new(word_bits: WordBits) -> Catalog {
+  claim result.word_bits == word_bits and result.encodings.size == 0
+  claim result.space.free_words == 1 << word_bits
+
+  Catalog { word_bits, encodings: [], ids: Map(), space: Space.new(word_bits) }
+}
+
+// Gives a tag to each of the variants, or else to none of them.
+pub fn Catalog.add_all(edit self, variants: [Variant]) fails LayoutError {
+  spec before = old @encodings
+
+  claim succeeds == (are_new(variants, before) and pattern_count(variants) <= old @space.free_words)
+  claim if fails { identical(self, old self) }
+  claim @word_bits == old @word_bits
+  claim if succeeds {
+    @encodings.size == before.size + variants.size
+      and (every id, encoding in before { @encodings[id] == encoding })
+      and (every at, variant in variants { @encodings[before.size + at].encodes(variant) })
+      and @space.free_words == old @space.free_words - pattern_count(variants)
+  }
+
+  @check_names(variants)
+  @check_room(variants)
+  for at, variant in variants {
+    invariant @word_bits == old @word_bits and @encodings.size == before.size + at
+    invariant every id, encoding in before { @encodings[id] == encoding }
+    invariant every i in 0..at { @encodings[before.size + i].encodes(variants[i]) }
+    invariant @space.free_words == old @space.free_words - pattern_count(variants[..at])
+
+    @add(variant)
+  }
+}
+
+fn Catalog.check_names(self, variants: [Variant]) fails LayoutError {
+  claim succeeds == are_new(variants, @encodings)
+
+  var seen = Set<Text>()
+  for at, variant in variants {
+    invariant every i in 0..at { seen.has(variants[i].name) }
+    invariant every name in seen {
+      any i in 0..at { variants[i].name == name }
+    }
+
+    invariant are_new(variants[..at], @encodings)
+
+    if @ids.has(variant.name) or seen.has(variant.name) { fail :name_taken(variant.name) }
+    if variant.repeated_field() is some(field) { fail :repeated_field(variant.name, field) }
+    seen.add(variant.name)
+  }
+}
+
+fn Catalog.check_room(self, variants: [Variant]) fails LayoutError {
+  claim succeeds == (pattern_count(variants) <= @space.free_words)
+
+  var needed: i128 = 0
+  for at, variant in variants {
+    invariant needed == pattern_count(variants[..at]) and needed <= at << 64
+
+    bits = variant.payload_bits()
+    if bits > @word_bits { fail :too_wide(variant.name, bits, @word_bits) }
+    needed += i128(1) << bits
+  }
+
+  if needed > @space.free_words { fail :no_room(needed, @space.free_words) }
+}
+
+fn Catalog.add(edit self, variant: Variant) {
+  proved require not @ids.has(variant.name)
+  proved require 1 << variant.payload_bits() <= @space.free_words
+
+  claim @word_bits == old @word_bits and @encodings.size == old @encodings.size + 1
+  claim every id, encoding in old @encodings { @encodings[id] == encoding }
+  claim @encodings[old @encodings.size].encodes(variant)
+  claim @space.free_words == old @space.free_words - (1 << variant.payload_bits())
+
+  block = @space.allocate(variant.payload_bits()) else panic("the room was checked")
+  @ids[variant.name] = @encodings.size
+  @encodings.push(Encoding.new(variant, block, @word_bits))
+}
+
+// Whether each variant has a name of its own, and so does each of its fields.
+pub spec fn are_new(variants: [Variant], encodings: [Encoding]) -> Bool {
+  every j, variant in variants {
+    variant.has_distinct_fields()
+      and (every i in 0..j { variants[i].name != variant.name })
+      and (every encoding in encodings { encoding.name != variant.name })
+  }
+}

@@ -1,0 +1,40 @@
+import oneword { Field, Layout, Variant }
+import ./samples { events, sized, tags }
+
+test "a larger payload gets a shorter tag" {
+  expect tags(events()) == ["0", "1000", "1001000000000000"]
+}
+
+test "a word can be filled exactly, even if the small variants are listed first" {
+  variants = [sized("a", 0), sized("b", 2), sized("c", 1), sized("d", 3), sized("e", 0)]
+  expect tags(Layout.new(4, variants)) == ["0000", "01", "001", "1", "0001"]
+}
+
+test "one bit pattern too many is refused" {
+  expect Layout.new(4, [sized("a", 3), sized("b", 3), Variant("c")]) fails :no_room(17, 16)
+  expect Layout.new(64, [sized("a", 64), Variant("b")]) fails :no_room(..)
+}
+
+test "a variant that's wider than the word is named" {
+  expect Layout.new(8, [sized("a", 9)]) fails :too_wide("a", 9, 8)
+  wide = Variant("wide", [Field("a", 64), Field("b", 64), Field("c", 64)])
+  expect Layout.new(64, [wide]) fails :too_wide("wide", 192, 64)
+}
+
+test "a repeated name is refused" {
+  expect Layout.new(8, [Variant("a"), Variant("b"), sized("a", 1)]) fails :name_taken("a")
+  twice = Variant("a", [Field("x", 1), Field("y", 1), Field("x", 1)])
+  expect Layout.new(8, [twice]) fails :repeated_field("a", "x")
+}
+
+test "a variant is packed by its name or its id" {
+  expect events().pack("key", [0x3, 0x41]) == 0x8341
+  expect events().id_of("key") == 1 and events().pack_id(1, [0x3, 0x41]) == 0x8341
+  expect events().pack("quit", []) == 0x9000
+}
+
+test "an unknown variant isn't packed" {
+  expect events().id_of("drag") is none
+  expect events().pack("drag", []) fails :unknown_name("drag")
+  expect events().pack_id(each(-1, 3), []) fails :unknown_id(_)
+}
