@@ -112,6 +112,16 @@ internal fn Encoding.pack(self, values: [u64]) -> u64 fails PackError {
   word
 }
 
+// Whether the word has this variant's tag.
+pub spec fn Encoding.owns(self, word: u64) -> Bool { @block.has(word) }
+
+// Whether the word has this variant's tag, and these values in its fields.
+pub spec fn Encoding.holds(self, word: u64, values: [u64]) -> Bool {
+  @owns(word)
+    and values.size == @slots.size
+    and every i, slot in @slots { slot.read_from(word) == values[i] }
+}
+
 // Whether there's one value for each field, and each is within its field's width.
 pub spec fn Encoding.fits(self, values: [u64]) -> Bool {
   values.size == @slots.size and every i, slot in @slots { values[i] < 1 << slot.bits }

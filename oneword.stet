@@ -8,6 +8,7 @@ pub module
 import ./block
 import ./catalog { Catalog, are_new }
 import ./encoding
+import ./index { Index }
 import ./slot
 import ./variant { pattern_count }
 
@@ -23,7 +24,11 @@ pub type PackError = encoding.PackError
 // A variant's position in the order that they were added, counting from 0. It never changes.
 pub type Id = Int
 
-pub type Layout { catalog: Catalog }
+pub type Layout { catalog: Catalog, index: Index }
+  claim @index.covers(@catalog.encodings)
+
+// An unpacked word. It borrows its layout, and reads a field from the word when it's asked for one.
+pub type Value { pub readonly id: Id, pub readonly encoding: read Encoding, pub readonly word: u64 }
 
 // Makes a first layout. If no name is repeated, it only fails when the variants have more bit
 // patterns between them than the word has.
@@ -37,7 +42,7 @@ pub fn Layout.new(word_bits: WordBits, variants: [Variant]) -> Layout fails Layo
 
   var first = Catalog.new(word_bits)
   first.add_all(variants)
-  Layout { catalog: first }
+  Layout { index: Index.new(first.encodings), catalog: first }
 }
 
 pub fn Layout.word_bits(self) -> WordBits { @catalog.word_bits }
@@ -64,8 +69,47 @@ pub fn Layout.pack(self, name: Str, values: [u64]) -> u64 fails PackError {
 // The same as `pack`, without the cost of looking up a name.
 pub fn Layout.pack_id(self, id: Id, values: [u64]) -> u64 fails PackError {
   claim succeeds == (0 <= id < @encodings().size and @encodings()[id].fits(values))
-  claim if succeeds { result < 1 << @word_bits() }
+  claim if succeeds {
+    result < 1 << @word_bits() and @encodings()[id].holds(result, values)
+  }
 
   found = @catalog.encodings.get(id) else fail :unknown_id(id)
   found.pack(values)
+}
+
+// Returns none if no variant has the word's tag, as when a later layout wrote it, or if it has bits
+// above the layout's width.
+pub fn Layout.unpack(self, word: u64) -> Value? {
+  // This holds for every variant, so the word can't belong to two.
+  claim every id, each in @encodings() { each.owns(word) == (result?.id == id) }
+  claim if result is some(value) {
+    0 <= value.id < @encodings().size
+      and value.encoding == @encodings()[value.id]
+      and value.word == word
+  }
+
+  id = try @index.find(@catalog, word)
+  Value { id, encoding: @catalog.encodings[id], word }
+}
+
+// Returns the variant's name.
+pub fn Value.name(self) -> Str { @encoding.name }
+
+// Returns the field at a position in the variant's list of fields.
+pub fn Value.field_at(self, at: Int) -> u64 {
+  require 0 <= at < @encoding.slots.size
+
+  @encoding.slots[at].read_from(@word)
+}
+
+// Returns none if the variant has no field of that name.
+pub fn Value.field(self, name: Str) -> u64? {
+  @field_at(try @encoding.slots.find_where(each => each.name == name))
+}
+
+// Returns all the fields, in the order that `pack` takes them.
+pub fn Value.fields(self) -> List<u64> {
+  claim result.size == @encoding.slots.size and every at, value in result { value == @field_at(at) }
+
+  @encoding.slots.map(each => each.read_from(@word))
 }

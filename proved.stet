@@ -1,0 +1,34 @@
+// Laws about several calls. This file is only here for its proofs, and users can't import it.
+
+import ./oneword { Id, Layout }
+
+// What's packed unpacks as the same variant, with the same values.
+pub fn unpack_undoes_pack(layout: Layout, id: Id, values: [u64]) -> Bool {
+  claim result
+
+  word = layout.pack_id(id, values) catch _ { return true }
+  layout.unpack(word) is some(value) and value.id == id and value.fields() == values
+}
+
+// The same holds when the variant is chosen by its name.
+pub fn unpack_undoes_pack_by_name(layout: Layout, name: Str, values: [u64]) -> Bool {
+  claim result
+
+  word = layout.pack(name, values) catch _ { return true }
+  layout.unpack(word) is some(value) and value.name() == name and value.fields() == values
+}
+
+// No word is two variants, or two values of one.
+pub proof fn words_are_unambiguous(
+  layout: Layout,
+  a: Id,
+  of_a: [u64],
+  b: Id,
+  of_b: [u64],
+  word: u64,
+) {
+  require 0 <= a < layout.encodings().size, layout.encodings()[a].holds(word, of_a)
+  require 0 <= b < layout.encodings().size, layout.encodings()[b].holds(word, of_b)
+
+  claim a == b and of_a == of_b
+}
