@@ -9,6 +9,7 @@ import ./block
 import ./catalog { Catalog, are_new }
 import ./encoding
 import ./index { Index }
+import ./room
 import ./slot
 import ./variant { pattern_count }
 
@@ -18,6 +19,7 @@ pub type Field = variant.Field
 pub type Variant = variant.Variant
 pub type Encoding = encoding.Encoding
 pub type Slot = slot.Slot
+pub type Room = room.Room
 pub type LayoutError = catalog.LayoutError
 pub type PackError = encoding.PackError
 
@@ -36,6 +38,7 @@ pub fn Layout.new(word_bits: WordBits, variants: [Variant]) -> Layout fails Layo
   claim succeeds == (are_new(variants, []) and pattern_count(variants) <= 1 << word_bits)
   claim if succeeds {
     result.word_bits() == word_bits
+      and result.room().free_words == (1 << word_bits) - pattern_count(variants)
       and result.encodings().size == variants.size
       and every id, each in variants { result.encodings()[id].encodes(each) }
   }
@@ -43,6 +46,36 @@ pub fn Layout.new(word_bits: WordBits, variants: [Variant]) -> Layout fails Layo
   var first = Catalog.new(word_bits)
   first.add_all(variants)
   Layout { index: Index.new(first.encodings), catalog: first }
+}
+
+// Adds variants, and returns the room that's left. If it fails, the layout is as it was.
+pub fn Layout.extend(edit self, add: [Variant] = []) -> Room fails LayoutError {
+  spec before = (old self).encodings()
+  spec free_before = (old self).room().free_words
+
+  claim succeeds == (are_new(add, before) and pattern_count(add) <= free_before)
+  claim if fails { identical(self, old self) }
+  claim @word_bits() == (old self).word_bits()
+  claim if succeeds {
+    @encodings().size == before.size + add.size
+      and (every id, each in before { @encodings()[id] == each })
+      and (every at, each in add { @encodings()[before.size + at].encodes(each) })
+  }
+
+  claim if succeeds {
+    result == @room() and result.free_words == free_before - pattern_count(add)
+  }
+
+  @catalog.add_all(add)
+  @index = Index.new(@catalog.encodings)
+  @room()
+}
+
+pub fn Layout.room(self) -> Room {
+  claim result.total_words == 1 << @word_bits()
+  claim result.free_words == result.total_words - @encodings().sum(each => 1 << each.payload_bits())
+
+  Room.new(@catalog.space.free_words, @catalog.word_bits)
 }
 
 pub fn Layout.word_bits(self) -> WordBits { @catalog.word_bits }
