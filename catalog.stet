@@ -27,6 +27,7 @@ pub type LayoutError =
   | repeated_field(variant: Text, field: Text)
   | too_wide(variant: Text, payload_bits: Int, word_bits: Int)
   | no_room(needed_words: i128, free_words: i128)
+  | unknown_name(variant: Text)
 
 LayoutError is Shown {
   fn text(self) -> Text {
@@ -36,6 +37,7 @@ LayoutError is Shown {
       :too_wide(variant, payload_bits, word_bits) =>
         "the fields of {variant} take {payload_bits} bits, but a word has {word_bits}"
       :no_room(needed, free) => "too few words are free: the variants need {needed}, of {free} left"
+      :unknown_name(variant) => "there's no variant named {variant} to retire"
     }
   }
 }
@@ -58,6 +60,7 @@ pub fn Catalog.add_all(edit self, variants: [Variant]) fails LayoutError {
     @encodings.size == before.size + variants.size
       and (every id, encoding in before { @encodings[id] == encoding })
       and (every at, variant in variants { @encodings[before.size + at].encodes(variant) })
+      and (every id in before.size..@encodings.size { not @encodings[id].is_retired })
       and @space.free_words == old @space.free_words - pattern_count(variants)
   }
 
@@ -67,10 +70,25 @@ pub fn Catalog.add_all(edit self, variants: [Variant]) fails LayoutError {
     invariant @word_bits == old @word_bits and @encodings.size == before.size + at
     invariant every id, encoding in before { @encodings[id] == encoding }
     invariant every i in 0..at { @encodings[before.size + i].encodes(variants[i]) }
+    invariant every id in before.size..@encodings.size { not @encodings[id].is_retired }
     invariant @space.free_words == old @space.free_words - pattern_count(variants[..at])
 
     @add(variant)
   }
+}
+
+// Marks a variant as retired. It keeps its block, so no other variant can get those words.
+pub fn Catalog.retire(edit self, name: Text) {
+  proved require @ids.has(name)
+
+  claim @word_bits == old @word_bits and @space == old @space and identical(@ids, old @ids)
+  claim @encodings.size == old @encodings.size
+  claim every id, before in old @encodings {
+    @encodings[id].reads_like(before)
+      and @encodings[id].is_retired == (before.is_retired or before.name == name)
+  }
+
+  @encodings[@ids[name]].retire()
 }
 
 fn Catalog.check_names(self, variants: [Variant]) fails LayoutError {
@@ -113,6 +131,7 @@ fn Catalog.add(edit self, variant: Variant) {
   claim @word_bits == old @word_bits and @encodings.size == old @encodings.size + 1
   claim every id, encoding in old @encodings { @encodings[id] == encoding }
   claim @encodings[old @encodings.size].encodes(variant)
+  claim not @encodings[old @encodings.size].is_retired
   claim @space.free_words == old @space.free_words - (1 << variant.payload_bits())
 
   block = @space.allocate(variant.payload_bits()) else panic("the room was checked")

@@ -9,6 +9,7 @@ pub type Encoding {
   pub readonly name: Text,
   pub readonly slots: List<Slot>,
   pub readonly tag_bits: Bits,
+  pub readonly is_retired: Bool = false,
   internal readonly block: Block,
 }
   claim every slot in @slots { slot.shift + slot.bits <= @block.bits }
@@ -19,6 +20,7 @@ pub type Encoding {
 pub type PackError =
   | unknown_name(variant: Text)
   | unknown_id(id: Int)
+  | retired(variant: Text)
   | wrong_count(variant: Text, expected: Int, given: Int)
   | too_large(variant: Text, field: Text, value: u64, max_value: u64)
 
@@ -27,6 +29,7 @@ PackError is Shown {
     match self {
       :unknown_name(variant) => "no variant is named {variant}"
       :unknown_id(id) => "no variant has the id {id}"
+      :retired(variant) => "{variant} is retired"
       :wrong_count(variant, expected, given) =>
         "{variant} takes {expected.with_noun("value", "values")}, but was given {given}"
       :too_large(variant, field, value, max_value) =>
@@ -38,7 +41,7 @@ PackError is Shown {
 internal fn Encoding.new(variant: Variant, block: Block, word_bits: Bits) -> Encoding {
   proved require block.bits == variant.payload_bits() and block.bits <= word_bits
 
-  claim result.encodes(variant) and result.block == block
+  claim result.encodes(variant) and result.block == block and not result.is_retired
 
   var slots = List<Slot>(), bits_below: Int = block.bits
   for at, field in variant.fields {
@@ -64,6 +67,8 @@ internal fn Encoding.new(variant: Variant, block: Block, word_bits: Bits) -> Enc
   Encoding { name: variant.name, slots, tag_bits: word_bits - block.bits, block }
 }
 
+internal fn Encoding.retire(edit self) { @is_retired = true }
+
 pub fn Encoding.payload_bits(self) -> Bits { @block.bits }
 
 // Returns the number in the highest `tag_bits` bits of each of the variant's words.
@@ -77,12 +82,13 @@ pub fn Encoding.tag_digits(self) -> Text {
 }
 
 internal fn Encoding.pack(self, values: [u64]) -> u64 fails PackError {
-  claim succeeds == @fits(values)
+  claim succeeds == @accepts(values)
   claim if succeeds { @block.has(result) }
   claim if succeeds {
     every i, slot in @slots { slot.read_from(result) == values[i] }
   }
 
+  if @is_retired { fail :retired(@name) }
   if values.size != @slots.size { fail :wrong_count(@name, @slots.size, values.size) }
 
   var word = @block.first
@@ -122,9 +128,11 @@ pub spec fn Encoding.holds(self, word: u64, values: [u64]) -> Bool {
     and every i, slot in @slots { slot.read_from(word) == values[i] }
 }
 
-// Whether there's one value for each field, and each is within its field's width.
-pub spec fn Encoding.fits(self, values: [u64]) -> Bool {
-  values.size == @slots.size and every i, slot in @slots { values[i] < 1 << slot.bits }
+// Whether the variant is in use, and there's one value for each field, within that field's width.
+pub spec fn Encoding.accepts(self, values: [u64]) -> Bool {
+  not @is_retired
+    and values.size == @slots.size
+    and every i, slot in @slots { values[i] < 1 << slot.bits }
 }
 
 // Whether this has the variant's name, and its fields in their order.
@@ -132,6 +140,14 @@ pub spec fn Encoding.encodes(self, variant: Variant) -> Bool {
   @name == variant.name and @slots.size == variant.fields.size and every i, slot in @slots {
     slot.name == variant.fields[i].name and slot.bits == variant.fields[i].bits
   }
+}
+
+// Whether the two have the same name, tag and fields, even if only one of them is retired.
+pub spec fn Encoding.reads_like(self, other: Encoding) -> Bool {
+  @name == other.name
+    and @slots == other.slots
+    and @tag_bits == other.tag_bits
+    and @block == other.block
 }
 
 proof fn tag_leaves_field_clear(block: Block, slot: Slot) {

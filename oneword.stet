@@ -40,7 +40,9 @@ pub fn Layout.new(word_bits: WordBits, variants: [Variant]) -> Layout fails Layo
     result.word_bits() == word_bits
       and result.room().free_words == (1 << word_bits) - pattern_count(variants)
       and result.encodings().size == variants.size
-      and every id, each in variants { result.encodings()[id].encodes(each) }
+      and every id, each in variants {
+        result.encodings()[id].encodes(each) and not result.encodings()[id].is_retired
+      }
   }
 
   var first = Catalog.new(word_bits)
@@ -48,25 +50,56 @@ pub fn Layout.new(word_bits: WordBits, variants: [Variant]) -> Layout fails Layo
   Layout { index: Index.new(first.encodings), catalog: first }
 }
 
-// Adds variants, and returns the room that's left. If it fails, the layout is as it was.
-pub fn Layout.extend(edit self, add: [Variant] = []) -> Room fails LayoutError {
+// Adds and retires variants, and returns the room that's left. If it fails, the layout is as it
+// was.
+//
+// A retired variant can't be packed, but its old words still unpack. It keeps its tag and its name
+// for good, so retiring it frees no room.
+pub fn Layout.extend(edit self, add: [Variant] = [], retire: [Text] = []) -> Room
+    fails LayoutError {
   spec before = (old self).encodings()
   spec free_before = (old self).room().free_words
 
-  claim succeeds == (are_new(add, before) and pattern_count(add) <= free_before)
+  claim succeeds
+    == (are_new(add, before) and pattern_count(add) <= free_before and every name in retire {
+      any each in before { each.name == name }
+    })
+
   claim if fails { identical(self, old self) }
   claim @word_bits() == (old self).word_bits()
   claim if succeeds {
     @encodings().size == before.size + add.size
-      and (every id, each in before { @encodings()[id] == each })
+      and (every id, each in before { @encodings()[id].reads_like(each) })
       and (every at, each in add { @encodings()[before.size + at].encodes(each) })
+  }
+
+  claim if succeeds {
+    every id, each in @encodings() {
+      each.is_retired == (id < before.size and (before[id].is_retired or retire.has(each.name)))
+    }
   }
 
   claim if succeeds {
     result == @room() and result.free_words == free_before - pattern_count(add)
   }
 
+  if retire.first_where(name => @id_of(name) is none) is some(name) {
+    fail LayoutError.unknown_name(name)
+  }
+
   @catalog.add_all(add)
+  spec added = @catalog
+  for at, name in retire {
+    invariant @catalog.word_bits == added.word_bits and @catalog.space == added.space
+    invariant identical(@catalog.ids, added.ids) and @catalog.encodings.size == added.encodings.size
+    invariant every id, each in @catalog.encodings {
+      each.reads_like(added.encodings[id])
+        and each.is_retired == (added.encodings[id].is_retired or retire[..at].has(each.name))
+    }
+
+    @catalog.retire(name)
+  }
+
   @index = Index.new(@catalog.encodings)
   @room()
 }
@@ -95,13 +128,15 @@ pub fn Layout.id_of(self, name: Str) -> Id? {
 
 // Packs a value for each of the variant's fields, in the order that they were listed.
 pub fn Layout.pack(self, name: Str, values: [u64]) -> u64 fails PackError {
+  claim succeeds == any each in @encodings() { each.name == name and each.accepts(values) }
+
   id = @id_of(name) else fail :unknown_name(name)
   @pack_id(id, values)
 }
 
 // The same as `pack`, without the cost of looking up a name.
 pub fn Layout.pack_id(self, id: Id, values: [u64]) -> u64 fails PackError {
-  claim succeeds == (0 <= id < @encodings().size and @encodings()[id].fits(values))
+  claim succeeds == (0 <= id < @encodings().size and @encodings()[id].accepts(values))
   claim if succeeds {
     result < 1 << @word_bits() and @encodings()[id].holds(result, values)
   }
@@ -127,6 +162,8 @@ pub fn Layout.unpack(self, word: u64) -> Value? {
 
 // Returns the variant's name.
 pub fn Value.name(self) -> Str { @encoding.name }
+
+pub fn Value.is_retired(self) -> Bool { @encoding.is_retired }
 
 // Returns the field at a position in the variant's list of fields.
 pub fn Value.field_at(self, at: Int) -> u64 {

@@ -1,6 +1,6 @@
 // Laws about several calls. This file is only here for its proofs, and users can't import it.
 
-import ./oneword { Id, Layout }
+import ./oneword { Id, Layout, Variant }
 
 // What's packed unpacks as the same variant, with the same values.
 pub fn unpack_undoes_pack(layout: Layout, id: Id, values: [u64]) -> Bool {
@@ -31,4 +31,52 @@ pub proof fn words_are_unambiguous(
   require 0 <= b < layout.encodings().size, layout.encodings()[b].holds(word, of_b)
 
   claim a == b and of_a == of_b
+}
+
+pub data Extension { add: List<Variant>, retire: List<Text> }
+
+// A word keeps its variant and its values through any run of extensions, whether they succeed or
+// not.
+pub fn words_keep_their_meaning(take layout: Layout, word: u64, extensions: [Extension]) -> Bool {
+  claim result
+
+  first = copy layout
+  meant = first.unpack(word) else return true
+  for extension in extensions {
+    invariant meant.id < layout.encodings().size
+    invariant layout.encodings()[meant.id].reads_like(meant.encoding)
+
+    _ = layout.extend(extension.add, extension.retire) catch _ { continue }
+  }
+
+  layout.unpack(word) is some(value)
+    and value.id == meant.id
+    and value.name() == meant.name()
+    and value.encoding.slots == meant.encoding.slots
+    and value.fields() == meant.fields()
+}
+
+// Once a variant is retired, none of its words is ever packed again, by any variant.
+pub fn retired_words_never_return(
+  take layout: Layout,
+  word: u64,
+  extensions: [Extension],
+  id: Id,
+  values: [u64],
+) -> Bool {
+  claim result
+
+  first = copy layout
+  meant = first.unpack(word) else return true
+  if not meant.is_retired() { return true }
+
+  for extension in extensions {
+    invariant meant.id < layout.encodings().size
+    invariant layout.encodings()[meant.id].owns(word) and layout.encodings()[meant.id].is_retired
+
+    _ = layout.extend(extension.add, extension.retire) catch _ { continue }
+  }
+
+  packed = layout.pack_id(id, values) catch _ { return true }
+  packed != word
 }
