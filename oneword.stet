@@ -10,6 +10,7 @@ import ./catalog { Catalog, are_new }
 import ./encoding
 import ./index { Index }
 import ./room
+import ./saving
 import ./slot
 import ./variant { pattern_count }
 
@@ -22,6 +23,7 @@ pub type Slot = slot.Slot
 pub type Room = room.Room
 pub type LayoutError = catalog.LayoutError
 pub type PackError = encoding.PackError
+pub type LoadError = saving.LoadError
 
 // A variant's position in the order that they were added, counting from 0. It never changes.
 pub type Id = Int
@@ -49,6 +51,15 @@ pub fn Layout.new(word_bits: WordBits, variants: [Variant]) -> Layout fails Layo
   first.add_all(variants)
   Layout { index: Index.new(first.encodings), catalog: first }
 }
+
+// Reads what `save` returned. It's refused if its tags, bit positions and room don't agree.
+pub fn Layout.load(text: [u8]) -> Layout fails LoadError {
+  loaded = saving.load(text)
+  Layout { index: Index.new(loaded.encodings), catalog: loaded }
+}
+
+// Returns the layout as JSON, with every tag and bit position, for the caller to store.
+pub fn Layout.save(self) -> Text { saving.save(@catalog) }
 
 // Adds and retires variants, and returns the room that's left. If it fails, the layout is as it
 // was.

@@ -1,0 +1,88 @@
+import oneword { Field, Layout, Variant }
+import ./samples { events, sized, tags }
+
+// Every later release has to load this, so don't update it to match a change in the code.
+const first_release = """
+  \{
+    "word_bits": 8,
+    "variants": [
+      \{"name": "quit", "tag": "00000000", "is_retired": false, "fields": []},
+      \{"name": "key", "tag": "01", "is_retired": true, "fields": [
+        \{"name": "shifted", "bits": 1, "shift": 5},
+        \{"name": "code", "bits": 5, "shift": 0}
+      ]},
+      \{"name": "tick", "tag": "00001", "is_retired": false, "fields": [
+        \{"name": "count", "bits": 3, "shift": 0}
+      ]},
+      \{"name": "pause", "tag": "00000001", "is_retired": false, "fields": []}
+    ],
+    "free_words": "182"
+  }
+  """
+
+test "a layout from the first release loads, and can be extended" {
+  var layout = Layout.load(first_release)
+  expect layout.unpack(0b01_1_00011)?.fields() == [1, 3]
+  expect layout.pack("key", [1, 3]) fails :retired("key")
+  expect layout.extend(add: [sized("key2", 6)]).free_words == 118
+  expect tags(layout) == ["00000000", "01", "00001", "00000001", "10"]
+}
+
+test "a layout is saved in the first release's format" {
+  var layout =
+    Layout.new(8, [Variant("quit"), Variant("key", [Field("shifted", 1), Field("code", 5)])])
+  _ = layout.extend(add: [Variant("tick", [Field("count", 3)]), Variant("pause")], retire: ["key"])
+  expect layout.save().words().list().join("") == first_release.words().list().join("")
+}
+
+test "any name and any room are read back" (name: Text) {
+  layout = Layout.new(64, [Variant(name, [Field(name, 0), Field(name + "2", each(0, 63, 64))])])
+  loaded = Layout.load(layout.save())
+  expect loaded.encodings() == layout.encodings() and loaded.room() == layout.room()
+}
+
+test "an empty layout is read back" {
+  expect Layout.load(Layout.new(64, []).save()).room().free_words == i128(1) << 64
+}
+
+fn load_edited(from: Str, to: Str) -> Layout { Layout.load(first_release.replace(from, to)) }
+
+test "a changed tag, position or width is refused" {
+  expect load_edited(`"00001"`, `"01000"`) fails :moved("tick")
+  expect load_edited(`"shift": 5`, `"shift": 0`) fails :moved("key")
+  expect load_edited(`"bits": 3`, `"bits": 4`) fails :moved("tick")
+  expect load_edited(`"word_bits": 8`, `"word_bits": 16`) fails :moved("quit")
+}
+
+test "a deleted variant is noticed, even if no other tag moves" {
+  var layout = Layout.new(8, [Variant("a"), Variant("b")])
+  _ = layout.extend(retire: ["b"])
+  packed = layout.save().words().list().join("")
+  edited = packed.replace(`,{"name":"b","tag":"00000001","is_retired":true,"fields":[]}`, "")
+  expect Layout.load(edited) fails :wrong_room(254, 255)
+}
+
+test "two branches that gave out the same tag can't be merged" {
+  theirs = `{"name": "resume", "tag": "00000001", "is_retired": false, "fields": []}, `
+  expect load_edited(`{"name": "pause"`, theirs + `{"name": "pause"`) fails :moved("pause")
+}
+
+test "variants that can't be laid out are refused" {
+  expect load_edited(`"pause"`, `"quit"`) fails :impossible(:name_taken("quit"))
+  expect load_edited(`"bits": 3`, `"bits": 8`) fails :impossible(:no_room(..))
+}
+
+test "other text is refused" {
+  expect load_edited(`"word_bits": 8`, each(`"word_bits": 0`, `"word_bits": 65`)) fails :malformed(
+    _
+  )
+  expect load_edited(`"bits": 3`, each(`"bits": -1`, `"bits": 3, "signed": true`)) fails :malformed(
+    _
+  )
+  expect load_edited(`"is_retired": true,`, "") fails :malformed(_)
+}
+
+test "a file that was cut short is refused" {
+  text = events().save().trim()
+  for size in 0..text.size { expect Layout.load(text[..size]) fails :malformed(_) }
+}
