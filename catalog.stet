@@ -17,6 +17,7 @@ pub type Catalog {
   }
   claim every encoding in @encodings { @space.has_none_of(encoding.block) }
   claim every encoding in @encodings { encoding.block.last < 1 << @word_bits }
+  claim every encoding in @encodings { encoding.tag_bits + encoding.block.bits == @word_bits }
   claim every hole in @space.holes { hole.last < 1 << @word_bits }
   claim @space.free_words + @encodings.sum(encoding => 1 << encoding.block.bits) == 1 << @word_bits
   claim every id, encoding in @encodings { @ids.get(encoding.name) == id }

@@ -42,6 +42,7 @@ internal fn Encoding.new(variant: Variant, block: Block, word_bits: Bits) -> Enc
   proved require block.bits == variant.payload_bits() and block.bits <= word_bits
 
   claim result.encodes(variant) and result.block == block and not result.is_retired
+  claim result.tag_bits + block.bits == word_bits
 
   var slots = List<Slot>(), bits_below: Int = block.bits
   for at, field in variant.fields {
@@ -73,7 +74,11 @@ pub fn Encoding.payload_bits(self) -> Bits { @block.bits }
 
 // Returns the number in the highest `tag_bits` bits of each of the variant's words.
 pub fn Encoding.tag(self) -> u64 {
-  if @tag_bits == 0 { 0 } else { @block.first >> @block.bits }
+  claim every word: u64 { @owns(word) == (word / (1 << @payload_bits()) == result) } by {
+    cases @block.bits
+  }
+
+  if @block.bits == 64 { 0 } else { @block.first >> @block.bits }
 }
 
 // Returns the tag as binary digits. It's empty for a variant that fills the word.

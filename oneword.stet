@@ -5,6 +5,8 @@
 
 pub module
 
+must only panic explicitly
+
 import ./block
 import ./catalog { Catalog, are_new }
 import ./encoding
@@ -37,6 +39,8 @@ pub type Value { pub readonly id: Id, pub readonly encoding: read Encoding, pub 
 // Makes a first layout. If no name is repeated, it only fails when the variants have more bit
 // patterns between them than the word has.
 pub fn Layout.new(word_bits: WordBits, variants: [Variant]) -> Layout fails LayoutError {
+  claim never panics
+  claim terminates
   claim succeeds == (are_new(variants, []) and pattern_count(variants) <= 1 << word_bits)
   claim if succeeds {
     result.word_bits() == word_bits
@@ -71,6 +75,8 @@ pub fn Layout.extend(edit self, add: [Variant] = [], retire: [Text] = []) -> Roo
   spec before = (old self).encodings()
   spec free_before = (old self).room().free_words
 
+  claim never panics
+  claim terminates
   claim succeeds
     == (are_new(add, before) and pattern_count(add) <= free_before and every name in retire {
       any each in before { each.name == name }
@@ -139,6 +145,8 @@ pub fn Layout.id_of(self, name: Str) -> Id? {
 
 // Packs a value for each of the variant's fields, in the order that they were listed.
 pub fn Layout.pack(self, name: Str, values: [u64]) -> u64 fails PackError {
+  claim never panics
+  claim terminates
   claim succeeds == any each in @encodings() { each.name == name and each.accepts(values) }
 
   id = @id_of(name) else fail :unknown_name(name)
@@ -147,6 +155,8 @@ pub fn Layout.pack(self, name: Str, values: [u64]) -> u64 fails PackError {
 
 // The same as `pack`, without the cost of looking up a name.
 pub fn Layout.pack_id(self, id: Id, values: [u64]) -> u64 fails PackError {
+  claim never panics
+  claim terminates
   claim succeeds == (0 <= id < @encodings().size and @encodings()[id].accepts(values))
   claim if succeeds {
     result < 1 << @word_bits() and @encodings()[id].holds(result, values)
@@ -159,6 +169,9 @@ pub fn Layout.pack_id(self, id: Id, values: [u64]) -> u64 fails PackError {
 // Returns none if no variant has the word's tag, as when a later layout wrote it, or if it has bits
 // above the layout's width.
 pub fn Layout.unpack(self, word: u64) -> Value? {
+  claim never panics
+  claim terminates
+
   // This holds for every variant, so the word can't belong to two.
   claim every id, each in @encodings() { each.owns(word) == (result?.id == id) }
   claim if result is some(value) {
