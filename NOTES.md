@@ -14,3 +14,12 @@
 5. A retired tag is never given out again.
 6. The room that's reported is the room that I can really use.
 7. A saved layout loads as the same layout, in this release and in every later one.
+
+## Other rules
+- Variants get their tags in the order that they're listed, each from the smallest run of free words that can hold it. Loading repeats that, so changing how tags are chosen would break rule 7.
+- The word 0 belongs to the first variant, with every field 0. To make it mean "nothing", list a variant with no fields first.
+- A field may have no bits, and then only holds 0. A layout may have no variants.
+- A name can be any text, and names are compared byte for byte.
+- Retiring a variant that's already retired does nothing. A variant can't be added and retired in one call.
+- A word with bits set above the layout's width isn't unpacked.
+- A saved layout with a member that this release doesn't know is refused.

@@ -1,2 +1,78 @@
 # oneword
-Assigns tags and bit positions so that many variants fit one fixed-width word, and adds new variants later without changing any existing encoding.
+Fits many variants, such as events, handles or commands, in one word of 1 to 64 bits. You list the variants and the widths of their fields, and it assigns tags and bit positions. You can add and retire variants later, and no word that you've stored changes its meaning.
+
+Add it to a program with `stet add DIR local/oneword`, where DIR is this folder. demo/main.stet is a whole program to start from.
+
+## Using it
+Make a layout once, and save it:
+
+```stet
+import io
+import local/oneword { Field, Layout, Variant }
+
+fn main() {
+  layout = Layout.new(16, [
+    Variant("click", [Field("x", 8), Field("y", 7)]),           // 0xxxxxxxxyyyyyyy
+    Variant("key", [Field("modifiers", 4), Field("code", 8)]),  // 1000mmmmcccccccc
+    Variant("quit"),                                            // 1001000000000000
+  ])
+
+  io.save("events.json", layout.save())
+
+  word = layout.pack("key", [1, 65])
+  if layout.unpack(word) is some(value) {
+    Console.print("{word.hex(4)} is {value.name()} {value.fields()}")  // 8141 is key [1, 65]
+  }
+}
+```
+
+From then on, **load the saved layout and extend it.** A new layout from an edited list knows nothing of the old tags.
+
+```stet
+import io
+import local/oneword { Field, Layout, Variant }
+
+fn main() {
+  var layout = Layout.load(io.read("events.json"))
+  room = layout.extend(add: [Variant("scroll", [Field("lines", 12)])], retire: ["quit"])
+  io.save("events.json", layout.save())
+  Console.print("{room}")  // 24575 of 65536 words free, for a payload of up to 14 bits
+}
+```
+
+| Call | What it does |
+|-|-|
+| `Layout.new(word_bits, variants)` | Makes a first layout. |
+| `pack(name, values)` | Returns a word, given an unsigned value for each field in order. |
+| `id_of(name)`, `pack_id(id, values)` | Look a name up once, and then pack faster. An id is the variant's position in the order that they were added. |
+| `unpack(word)` | Returns a `Value`, or none if no variant has that word. It allocates nothing. |
+| `Value` | Has `id`, `name()`, `is_retired()`, `field(name)`, `field_at(position)` and `fields()`. |
+| `extend(add:, retire:)` | Adds and retires variants, all or none, and returns the `Room` that's left. |
+| `room()` | Returns a `Room`, with `free_words`, `widest_payload()` and `variants_of(payload_bits)`. |
+| `encodings()` | Lists each variant's `tag()` and `tag_bits`, and its fields' `slots`, each with a `shift` and a `mask`. |
+| `save()`, `Layout.load(text)` | Write and read the layout as JSON. The package touches no files itself. |
+
+A variant's tag takes the highest bits, and is as long as its fields allow. The fields follow in order, down to bit 0. So a variant with n bits of fields uses 2^n of the word's values, and any variants fit if those add up to no more than the word has. It makes no difference what order they come in, or how many extensions it takes.
+
+A width has a ranged type, so if one comes from input, check it with `Bits.of(n)` or `WordBits.of(n)`.
+
+A retired variant can't be packed, but its words still unpack. It keeps its tag and its name for good, so retiring frees no room, and to change a variant's fields you add one with a new name.
+
+Don't edit a saved layout. `load` refuses one whose tags, positions and room disagree, as after a bad merge, but it can't notice an edit that keeps them consistent, such as swapping two names.
+
+## What's proved
+These hold for every word width, list of variants and word. The claims are in oneword.stet and proved.stet.
+- No word belongs to two variants, and `unpack` finds the variant whenever there is one.
+- `pack` succeeds exactly when the variant exists, isn't retired, and is given one value that fits for each field. The word fits the layout's width, and unpacks as that variant with those values.
+- `Layout.new` and `extend` succeed exactly when the bit patterns fit in the free words, no variant's name is used twice, no variant has two fields of one name, and each name to retire was in the layout. Each new variant has the fields that were listed.
+- After any run of extensions, an old word unpacks as the same variant with the same values. A refused extension changes nothing.
+- `extend` retires just the variants that it's asked to, and no word of a retired variant is ever packed again, by any variant.
+- The free words that are reported are those that no variant uses, retired or not, and `widest_payload` and `variants_of` are exact for that number.
+- `Layout.new`, `extend`, `pack`, `pack_id` and `unpack` always end, and never panic.
+
+## What's only tested
+- That a saved layout loads as the same layout, and that the format stays the same. `load` also checks the text against the layout that it builds, on every call. Whatever it returns is a layout for which the proofs hold.
+- That fields sit in their listed order, that every word of a variant packs back to itself, and what `tag_digits()` and `field(name)` return. Most of this is compared with a plain model that reads words as strings of digits.
+
+## Speed
+bench/main.stet times the calls. With up to 256 variants of three fields, `pack_id` takes about 5 ns, `pack` 25 ns, and `unpack` with three field reads 10 to 25 ns. `unpack` is a binary search, and takes about 250 ns with a million variants, which take about a second to lay out and three to load. Each `extend` sorts the variants again, so add many in one call.
