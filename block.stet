@@ -49,7 +49,3 @@ pub spec fn Block.is_apart_from(self, other: Block) -> Bool {
 pub spec fn Block.is_inside(self, other: Block) -> Bool {
   other.first <= @first and @last <= other.last
 }
-
-pub proof fn words_with_tag(block: Block, word: u64) {
-  claim block.has(word) == ((word & ~low_mask(block.bits)) == block.first) by { cases block.bits }
-}

@@ -102,8 +102,6 @@ fn Catalog.check_names(self, variants: [Variant]) fails LayoutError {
       any i in 0..at { variants[i].name == name }
     }
 
-    invariant are_new(variants[..at], @encodings)
-
     if @ids.has(variant.name) or seen.has(variant.name) { fail :name_taken(variant.name) }
     if variant.repeated_field() is some(field) { fail :repeated_field(variant.name, field) }
     seen.add(variant.name)

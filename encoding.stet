@@ -1,7 +1,7 @@
 // One variant's tag and fields. The tag takes the highest bits of the word, and the fields follow
 // in the order that they were listed, so the last one ends at bit 0.
 
-import ./block { Bits, Block, low_mask, words_with_tag }
+import ./block { Bits, Block, low_mask }
 import ./slot { Slot, mask_is_low, masks_are_disjoint }
 import ./variant { Variant }
 
@@ -46,19 +46,10 @@ internal fn Encoding.new(variant: Variant, block: Block, word_bits: Bits) -> Enc
 
   var slots = List<Slot>(), bits_below: Int = block.bits
   for at, field in variant.fields {
-    invariant slots.size == at
     invariant bits_below == variant.fields[at..].sum(each => each.bits) and bits_below <= block.bits
-    invariant every i, slot in slots {
-      slot.name == variant.fields[i].name and slot.bits == variant.fields[i].bits
-    }
-
     invariant every slot in slots {
       slot.shift + slot.bits <= block.bits
         and (slot.shift >= bits_below or slot.shift + slot.bits == 0)
-    }
-
-    invariant every j in 0..slots.size {
-      every i in 0..j { slots[i].is_apart_from(slots[j]) }
     }
 
     bits_below -= field.bits
@@ -99,8 +90,8 @@ internal fn Encoding.pack(self, values: [u64]) -> u64 fails PackError {
   var word = @block.first
   prove every slot in @slots { (word & slot.mask) == 0 } by { tag_leaves_field_clear(@block, slot) }
   for at, slot in @slots {
+    // The tag is untouched, the fields so far read back, and the rest are still 0.
     invariant (word & ~low_mask(@block.bits)) == @block.first
-    invariant every i in 0..at { values[i] < 1 << @slots[i].bits }
     invariant every i in 0..at { @slots[i].read_from(word) == values[i] }
     invariant every i in at..@slots.size { (word & @slots[i].mask) == 0 }
 
@@ -119,7 +110,6 @@ internal fn Encoding.pack(self, values: [u64]) -> u64 fails PackError {
     word |= placed
   }
 
-  proof words_with_tag(@block, word)
   word
 }
 

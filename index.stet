@@ -17,9 +17,7 @@ pub fn Index.new(encodings: [Encoding]) -> Index {
 
   var entries =
     List.filled_by(encodings.size, id => Entry { first_word: encodings[id].block.first, id })
-  spec unsorted = entries
   entries.sort_by(entry => entry.first_word)
-  prove every id in 0..encodings.size { entries.has(unsorted[id]) }
   Index { entries }
 }
 

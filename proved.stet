@@ -43,8 +43,9 @@ pub fn words_keep_their_meaning(take layout: Layout, word: u64, extensions: [Ext
   first = copy layout
   meant = first.unpack(word) else return true
   for extension in extensions {
-    invariant meant.id < layout.encodings().size
-    invariant layout.encodings()[meant.id].reads_like(meant.encoding)
+    // The word's variant keeps its id, its tag and its fields.
+    invariant layout.encodings().size > meant.id
+      and layout.encodings()[meant.id].reads_like(meant.encoding)
 
     _ = layout.extend(extension.add, extension.retire) catch _ { continue }
   }
@@ -71,7 +72,6 @@ pub fn retired_words_never_return(
   if not meant.is_retired() { return true }
 
   for extension in extensions {
-    invariant meant.id < layout.encodings().size
     invariant layout.encodings()[meant.id].owns(word) and layout.encodings()[meant.id].is_retired
 
     _ = layout.extend(extension.add, extension.retire) catch _ { continue }

@@ -48,8 +48,8 @@ internal spec fn Slot.is_apart_from(self, other: Slot) -> Bool {
 proof fn shift_stays_in_mask(value: u64, bits: Bits, shift: Shift) {
   require value <= low_mask(bits), shift + bits <= 64
 
-  claim ((value <<% shift) & (low_mask(bits) <<% shift)) == value <<% shift by { cases shift }
-  claim (value <<% shift) >> shift == value by { cases shift }
+  claim ((value <<% shift) & (low_mask(bits) <<% shift)) == value <<% shift
+  claim (value <<% shift) >> shift == value
 }
 
 internal proof fn masks_are_disjoint(a: Slot, b: Slot) {

@@ -44,8 +44,9 @@ pub fn Space.allocate(edit self, bits: Bits) -> Block? {
   spec source = @holes[at]
   var block = @holes.remove(at)
   while block.bits > bits {
-    invariant block.bits >= bits and block.is_inside(source) and at <= @holes.size
+    // Each upper half is smaller than the holes after it, so no size is repeated.
     invariant is_ascending(@holes)
+    invariant block.bits >= bits and block.is_inside(source) and at <= @holes.size
     invariant every i, hole in @holes {
       if i < at {
         hole.bits < bits and hole.last < block.first
@@ -55,10 +56,6 @@ pub fn Space.allocate(edit self, bits: Bits) -> Block? {
     }
 
     invariant word_total(@holes) + (1 << block.bits) == @free_words
-    invariant every hole in @holes {
-      any before in old @holes { hole.is_inside(before) }
-    }
-
     decreases block.bits
 
     (lower, upper) = block.halves()

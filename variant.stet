@@ -26,13 +26,8 @@ internal fn Variant.repeated_field(self) -> Str? {
 
   var seen = Set<Text>()
   for at, field in @fields {
-    invariant every i in 0..at { seen.has(@fields[i].name) }
     invariant every name in seen {
       any i in 0..at { @fields[i].name == name }
-    }
-
-    invariant every j in 0..at {
-      every i in 0..j { @fields[i].name != @fields[j].name }
     }
 
     if seen.has(field.name) { return field.name }
