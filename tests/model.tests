@@ -1,5 +1,5 @@
 // Compares the package with a plain model, in which a word is a string of binary digits. The model
-// only takes each variant's tag from the package, at the time when it's added.
+// takes nothing from the package, and chooses its own tags.
 
 import oneword { Field, Layout, Variant }
 
@@ -29,6 +29,16 @@ fn Model.allows(self, add: [Variant], retire: [Text]) -> Bool {
   needed <= @free_words()
     and Set.of(names + add.map(variant => variant.name)).size == names.size + add.size
     and retire.all(name => names.has(name))
+}
+
+// Returns the lowest tag of this length that begins with `start`, and that no other tag begins or
+// continues. Every saved layout depends on this rule, so don't update it to match the code.
+fn Model.lowest_free_tag(self, length: Int, start: Str = "") -> Text? {
+  if @known.any(each => start.starts_with(each.tag)) { return none }
+  if not @known.any(each => each.tag.starts_with(start)) { return start.pad_end(length, '0') }
+  if start.size == length { return none }
+
+  @lowest_free_tag(length, start + "0") else @lowest_free_tag(length, start + "1")
 }
 
 // Returns the id and the fields of every variant whose tag begins the word.
@@ -65,8 +75,18 @@ fn expect_same_reading(layout: Layout, model: Model, word: u64) {
   }
 
   expect model.readings(word) == [(value.id, value.fields())]
-  expect value.name() == model.known[value.id].variant.name
-  if model.known[value.id].is_retired {
+  known = model.known[value.id]
+  expect value.name() == known.variant.name and value.is_retired() == known.is_retired
+  expect known.variant.fields.filter_map(field => value.field(field.name)) == value.fields()
+
+  // This is how users read and write a word in code of their own.
+  encoding = layout.encodings()[value.id]
+  expect encoding.slots.map(slot => (word & slot.mask) >> slot.shift) == value.fields()
+  var by_hand = u64(i128(encoding.tag()) << encoding.payload_bits())
+  for at, slot in encoding.slots { by_hand |= value.field_at(at) << slot.shift }
+  expect by_hand == word
+
+  if known.is_retired {
     expect layout.pack(value.name(), value.fields()) fails :retired(_)
   } else {
     expect layout.pack(value.name(), value.fields()) == word
@@ -101,7 +121,11 @@ fn extend_both(edit layout: Layout, edit model: Model, shapes: [Shape], names: [
   }
 
   for variant in add {
-    tag = layout.encodings()[model.known.size].tag_digits()
+    length = model.word_bits - variant.fields.sum(field => field.bits)
+    tag = model.lowest_free_tag(length) else panic("enough words are free, but no tag is")
+    encoding = layout.encodings()[model.known.size]
+    expect encoding.tag_digits() == tag
+    expect encoding.tag() == number(tag) and encoding.tag_bits == tag.size
     expect not model.known.any(each => each.tag.starts_with(tag) or tag.starts_with(each.tag))
     model.known.push(Known { variant, tag })
   }
@@ -135,7 +159,7 @@ test "every word of a narrow layout agrees with the model" (bits: NarrowBits, st
 }
 
 test "a wide layout agrees with the model at each edge" (steps: List<Step>, noise: u64) {
-  (layout, model) = take_steps(each(32, 63, 64), steps)
+  (layout, model) = take_steps(each(16, 32, 63, 64), steps)
   expect_same_reading(layout, model, noise)
   for known in model.known {
     first = number(known.tag.pad_end(model.word_bits, '0'))

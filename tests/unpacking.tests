@@ -32,3 +32,10 @@ test "the highest word of 64 bits is packed and unpacked" {
   value = try layout.unpack(u64.max_value())
   expect value.name() == "high" and value.fields() == [largest]
 }
+
+test "a word can be read by its slots' shifts and masks" {
+  layout = events()
+  slots = layout.encodings()[1].slots
+  expect slots.map(slot => (slot.shift, slot.mask)) == [(8, 0x0f00), (0, 0x00ff)]
+  expect slots.map(slot => (0x8341 & slot.mask) >> slot.shift) == [0x3, 0x41]
+}
