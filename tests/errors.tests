@@ -1,0 +1,58 @@
+// What a user is told for each kind of refusal. Each one comes from a real call, so that the names
+// and numbers in it are checked too.
+
+import oneword { Field, Layout, Variant }
+import ./samples { events, sized }
+
+fn extend_refusal(add: [Variant] = [], retire: [Text] = []) -> Text {
+  var layout = events()
+  _ = layout.extend(add, retire) catch e { return "{e}" }
+  "accepted"
+}
+
+test "a refused extension says why" {
+  expect extend_refusal([Variant("key")]) == "another variant is already named key"
+  expect extend_refusal([Variant("drag", [Field("x", 1), Field("x", 2)])])
+    == "drag has two fields named x"
+  expect extend_refusal([sized("drag", 17)]) == "the fields of drag take 17 bits, but a word has 16"
+  expect extend_refusal([sized("drag", 15)])
+    == "too few words are free: the variants need 32768, of 28671 left"
+  expect extend_refusal(retire: ["drag"]) == "there's no variant named drag to retire"
+}
+
+fn pack_refusal(name: Str, values: [u64]) -> Text {
+  var layout = events()
+  _ = layout.extend(add: [sized("scroll", 12)], retire: ["quit"])
+  _ = layout.pack(name, values) catch e { return "{e}" }
+  "accepted"
+}
+
+test pack_refusal {
+  "drag", []      => "no variant is named drag"
+  "quit", []      => "quit is retired"
+  "key", [1]      => "key takes 2 values, but was given 1"
+  "scroll", []    => "scroll takes 1 value, but was given 0"
+  "key", [1, 256] => "key.code can be at most 255, but was given 256"
+}
+
+test "an unknown id is named" {
+  refusal = "{events().pack_id(3, [])}" catch e { "{e}" }
+  expect refusal == "no variant has the id 3"
+}
+
+fn load_refusal(from: Str, to: Str) -> Text {
+  text = events().save()
+  _ = Layout.load(text.replace(from, to)) catch e { return "{e}" }
+  "accepted"
+}
+
+test "a refused file says why, and where" {
+  expect load_refusal(`"bits": 7`, `"bits": 65`)
+    == `this isn't a saved layout: "variants[0].fields[1].bits": must be 0 to 64`
+  expect load_refusal(`"quit"`, `"key"`)
+    == "the saved variants can't be laid out: another variant is already named key"
+  expect load_refusal(`"1000"`, `"1010"`)
+    == "the saved layout was edited: the tag or fields of key aren't where they belong"
+  expect load_refusal("28671", "28670")
+    == "the saved layout was edited: it says that 28670 words are free, but its variants leave 28671"
+}
