@@ -124,7 +124,7 @@ fn Catalog.check_room(self, variants: [Variant]) fails LayoutError {
 }
 
 fn Catalog.add(edit self, variant: Variant) {
-  proved require not @ids.has(variant.name)
+  proved require not @ids.has(variant.name) and variant.has_distinct_fields()
   proved require 1 << variant.payload_bits() <= @space.free_words
 
   claim @word_bits == old @word_bits and @encodings.size == old @encodings.size + 1

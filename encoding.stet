@@ -16,6 +16,14 @@ pub type Encoding {
   claim every j in 0..@slots.size {
     every i in 0..j { @slots[i].is_apart_from(@slots[j]) }
   }
+  claim every j in 0..@slots.size {
+    every i in 0..j { @slots[i].name != @slots[j].name }
+  }
+  // The fields fill the bits below the tag, and each sits just below those listed before it.
+  claim width_of(@slots) == @block.bits
+  claim every at, slot in @slots {
+    slot.shift == if slot.bits == 0 { 0 } else { @block.bits - width_of(@slots[..at + 1]) }
+  }
 
 pub type PackError =
   | unknown_name(variant: Text)
@@ -40,6 +48,7 @@ PackError is Shown {
 
 internal fn Encoding.new(variant: Variant, block: Block, word_bits: Bits) -> Encoding {
   proved require block.bits == variant.payload_bits() and block.bits <= word_bits
+  proved require variant.has_distinct_fields()
 
   claim result.encodes(variant) and result.block == block and not result.is_retired
   claim result.tag_bits + block.bits == word_bits
@@ -47,6 +56,11 @@ internal fn Encoding.new(variant: Variant, block: Block, word_bits: Bits) -> Enc
   var slots = List<Slot>(), bits_below: Int = block.bits
   for at, field in variant.fields {
     invariant bits_below == variant.fields[at..].sum(each => each.bits) and bits_below <= block.bits
+    invariant bits_below == block.bits - width_of(slots)
+    invariant every i, slot in slots {
+      slot.shift == if slot.bits == 0 { 0 } else { block.bits - width_of(slots[..i + 1]) }
+    }
+
     invariant every slot in slots {
       slot.shift + slot.bits <= block.bits
         and (slot.shift >= bits_below or slot.shift + slot.bits == 0)
@@ -61,7 +75,11 @@ internal fn Encoding.new(variant: Variant, block: Block, word_bits: Bits) -> Enc
 
 internal fn Encoding.retire(edit self) { @is_retired = true }
 
-pub fn Encoding.payload_bits(self) -> Bits { @block.bits }
+pub fn Encoding.payload_bits(self) -> Bits {
+  claim result == width_of(@slots)
+
+  @block.bits
+}
 
 // Returns the number in the highest `tag_bits` bits of each of the variant's words.
 pub fn Encoding.tag(self) -> u64 {
@@ -120,7 +138,7 @@ pub spec fn Encoding.owns(self, word: u64) -> Bool { @block.has(word) }
 pub spec fn Encoding.holds(self, word: u64, values: [u64]) -> Bool {
   @owns(word)
     and values.size == @slots.size
-    and every i, slot in @slots { slot.read_from(word) == values[i] }
+    and every i, slot in @slots { slot.value_in(word) == values[i] }
 }
 
 // Whether the variant is in use, and there's one value for each field, within that field's width.
@@ -144,6 +162,8 @@ pub spec fn Encoding.reads_like(self, other: Encoding) -> Bool {
     and @tag_bits == other.tag_bits
     and @block == other.block
 }
+
+pub spec fn width_of(slots: [Slot]) -> Int { slots.sum(slot => slot.bits) }
 
 proof fn tag_leaves_field_clear(block: Block, slot: Slot) {
   require slot.shift + slot.bits <= block.bits

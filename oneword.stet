@@ -193,11 +193,23 @@ pub fn Value.is_retired(self) -> Bool { @encoding.is_retired }
 pub fn Value.field_at(self, at: Int) -> u64 {
   require 0 <= at < @encoding.slots.size
 
+  spec slot = @encoding.slots[at]
+
+  claim result == slot.value_in(@word)
+
+  // This is how users read a field in code of their own.
+  claim result == (@word & slot.mask) >> slot.shift
+
   @encoding.slots[at].read_from(@word)
 }
 
 // Returns none if the variant has no field of that name.
 pub fn Value.field(self, name: Str) -> u64? {
+  claim (result is none) == every slot in @encoding.slots { slot.name != name }
+  claim every at, slot in @encoding.slots {
+    if slot.name == name { result == @field_at(at) }
+  }
+
   @field_at(try @encoding.slots.find_where(each => each.name == name))
 }
 

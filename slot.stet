@@ -15,6 +15,7 @@ pub type Slot {
 }
   claim @shift + @bits <= 64 and @max_value == low_mask(@bits)
   claim @mask == @max_value <<% @shift
+  claim @mask == ((1 << @bits) - 1) * (1 << @shift)
 
 // Puts a field just above the lowest `bits_below` bits of the word.
 internal fn Slot.new(field: Field, bits_below: Bits) -> Slot {
@@ -29,7 +30,11 @@ internal fn Slot.new(field: Field, bits_below: Bits) -> Slot {
   Slot { name: field.name, bits: field.bits, shift, mask: max_value <<% shift, max_value }
 }
 
-internal fn Slot.read_from(self, word: u64) -> u64 { (word & @mask) >> @shift }
+internal fn Slot.read_from(self, word: u64) -> u64 {
+  claim result == @value_in(word)
+
+  (word & @mask) >> @shift
+}
 
 // Returns a word that has the value in this field, and 0 in every other bit.
 internal fn Slot.place(self, value: u64) -> u64 {
@@ -40,6 +45,10 @@ internal fn Slot.place(self, value: u64) -> u64 {
   proof shift_stays_in_mask(value, @bits, @shift)
   value <<% @shift
 }
+
+// The number in the `bits` bits of the word that start at bit `shift`. It doesn't use the mask, so
+// that a slip in the code can't change the claims too.
+pub spec fn Slot.value_in(self, word: u64) -> Int { word / (1 << @shift) % (1 << @bits) }
 
 internal spec fn Slot.is_apart_from(self, other: Slot) -> Bool {
   @shift + @bits <= other.shift or other.shift + other.bits <= @shift
