@@ -165,6 +165,39 @@ pub spec fn Encoding.reads_like(self, other: Encoding) -> Bool {
 
 pub spec fn width_of(slots: [Slot]) -> Int { slots.sum(slot => slot.bits) }
 
+// No bit is spare, so two words with the same tag and the same fields are the same word.
+internal proof fn fields_fix_the_word(encoding: Encoding, a: u64, b: u64, values: [u64]) {
+  require encoding.holds(a, values), encoding.holds(b, values)
+
+  claim a == b
+
+  high_bits_agree(encoding, a, b, values, encoding.slots.size)
+}
+
+// The two words are the same from the tag down to the end of the first `count` fields.
+proof fn high_bits_agree(encoding: Encoding, a: u64, b: u64, values: [u64], count: Int) {
+  require encoding.holds(a, values), encoding.holds(b, values), 0 <= count <= encoding.slots.size
+
+  spec below = encoding.block.bits - width_of(encoding.slots[..count])
+
+  claim 0 <= below <= 64 and a / (1 << below) == b / (1 << below)
+
+  if count == 0 {
+    prove a / (1 << below) == encoding.tag() and b / (1 << below) == encoding.tag()
+  } else {
+    high_bits_agree(encoding, a, b, values, count - 1)
+    slot = encoding.slots[count - 1]
+    if slot.bits > 0 { field_joins_high_bits(slot, a, b) }
+  }
+}
+
+proof fn field_joins_high_bits(slot: Slot, a: u64, b: u64) {
+  require a / (1 << (slot.shift + slot.bits)) == b / (1 << (slot.shift + slot.bits))
+  require slot.value_in(a) == slot.value_in(b)
+
+  claim a / (1 << slot.shift) == b / (1 << slot.shift) by { cases slot.shift }
+}
+
 proof fn tag_leaves_field_clear(block: Block, slot: Slot) {
   require slot.shift + slot.bits <= block.bits
 

@@ -170,6 +170,7 @@ pub fn Layout.pack_id(self, id: Id, values: [u64]) -> u64 fails PackError {
 // above the layout's width.
 pub fn Layout.unpack(self, word: u64) -> Value? {
   claim never panics
+  claim never allocates
   claim terminates
 
   // This holds for every variant, so the word can't belong to two.

@@ -1,5 +1,6 @@
 // Laws about several calls. This file is only here for its proofs, and users can't import it.
 
+import ./encoding { fields_fix_the_word }
 import ./oneword { Id, Layout, Variant }
 
 // What's packed unpacks as the same variant, with the same values.
@@ -16,6 +17,17 @@ pub fn unpack_undoes_pack_by_name(layout: Layout, name: Str, values: [u64]) -> B
 
   word = layout.pack(name, values) catch _ { return true }
   layout.unpack(word) is some(value) and value.name() == name and value.fields() == values
+}
+
+// A word that unpacks packs back to itself, unless its variant is retired.
+pub fn pack_undoes_unpack(layout: Layout, word: u64) -> Bool {
+  claim result
+
+  value = layout.unpack(word) else return true
+  values = value.fields()
+  packed = layout.pack(value.name(), values) catch _ { return value.is_retired() }
+  proof fields_fix_the_word(value.encoding, packed, word, values)
+  packed == word
 }
 
 // No word is two variants, or two values of one.
