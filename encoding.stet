@@ -12,6 +12,7 @@ pub type Encoding {
   pub readonly is_retired: Bool = false,
   internal readonly block: Block,
 }
+  claim @block.last < 1 << (@tag_bits + @block.bits)
   claim every slot in @slots { slot.shift + slot.bits <= @block.bits }
   claim every j in 0..@slots.size {
     every i in 0..j { @slots[i].is_apart_from(@slots[j]) }
@@ -48,7 +49,7 @@ PackError is Shown {
 
 internal fn Encoding.new(variant: Variant, block: Block, word_bits: Bits) -> Encoding {
   proved require block.bits == variant.payload_bits() and block.bits <= word_bits
-  proved require variant.has_distinct_fields()
+  proved require variant.has_distinct_fields() and block.last < 1 << word_bits
 
   claim result.encodes(variant) and result.block == block and not result.is_retired
   claim result.tag_bits + block.bits == word_bits
@@ -87,12 +88,28 @@ pub fn Encoding.tag(self) -> u64 {
     cases @block.bits
   }
 
+  claim result < 1 << @tag_bits by { cases @block.bits }
+
   if @block.bits == 64 { 0 } else { @block.first >> @block.bits }
 }
 
 // Returns the tag as binary digits. It's empty for a variant that fills the word.
 pub fn Encoding.tag_digits(self) -> Text {
-  if @tag_bits == 0 { "" } else { @tag().to_radix(2, @tag_bits) }
+  claim result.bytes == binary_digits(@tag(), @tag_bits)
+  claim result.size == @tag_bits and value_of_digits(result, 2) == @tag()
+
+  // std's `to_radix` would do, but a proof knows nothing about its digits.
+  tag = @tag()
+  var digits = ""
+  digits.reserve(@tag_bits)
+  for bit in reverse 0..@tag_bits {
+    invariant digits.bytes == binary_digits(tag / (1 << bit), @tag_bits - bit)
+
+    prove (tag >> bit) / 2 == tag / (1 << (bit + 1)) by { cases bit }
+    digits.push(if (tag >> bit) % 2 == 0 { '0' } else { '1' })
+  }
+
+  digits
 }
 
 internal fn Encoding.pack(self, values: [u64]) -> u64 fails PackError {
@@ -161,6 +178,15 @@ pub spec fn Encoding.reads_like(self, other: Encoding) -> Bool {
     and @slots == other.slots
     and @tag_bits == other.tag_bits
     and @block == other.block
+}
+
+// The lowest `count` binary digits of a number, with the highest first.
+pub spec fn binary_digits(number: Int, count: Int) -> [u8] {
+  claim if count >= 0 { result.size == count }
+  claim if count >= 0 and 0 <= number < 1 << count { value_of_digits(result, 2) == number }
+
+  if count <= 0 { return [] }
+  binary_digits(number / 2, count - 1) + [if number % 2 == 0 { '0' } else { '1' }]
 }
 
 pub spec fn width_of(slots: [Slot]) -> Int { slots.sum(slot => slot.bits) }
