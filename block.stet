@@ -49,3 +49,10 @@ pub spec fn Block.is_apart_from(self, other: Block) -> Bool {
 pub spec fn Block.is_inside(self, other: Block) -> Bool {
   other.first <= @first and @last <= other.last
 }
+
+// One tag either begins the other, or they share no word.
+pub proof fn blocks_nest(small: Block, large: Block) {
+  require small.bits <= large.bits
+
+  claim small.is_inside(large) or small.is_apart_from(large) by bits
+}

@@ -1,5 +1,6 @@
 // Every variant that has been given a tag, and the words that are still free.
 
+import ./block { Block }
 import ./encoding { Encoding }
 import ./space { Space }
 import ./variant { Variant, pattern_count }
@@ -20,6 +21,21 @@ pub type Catalog {
   claim every encoding in @encodings { encoding.tag_bits + encoding.block.bits == @word_bits }
   claim every hole in @space.holes { hole.last < 1 << @word_bits }
   claim @space.free_words + @encodings.sum(encoding => 1 << encoding.block.bits) == 1 << @word_bits
+  // No unused block is lost, or cut in two.
+  claim every block: Block {
+    if block.last < 1 << @word_bits and is_unused(block, @encodings, @encodings.size) {
+      @space.has_all_of(block)
+    }
+  }
+  // Each variant has the lowest tag of its length that those before it left free. Saved layouts
+  // depend on this rule, so it can never change.
+  claim every id, encoding in @encodings {
+    every lower: Block {
+      if lower.bits == encoding.block.bits and lower.first < encoding.block.first {
+        not is_unused(lower, @encodings, id)
+      }
+    }
+  }
   claim every id, encoding in @encodings { @ids.get(encoding.name) == id }
   claim every name, id in @ids { id < @encodings.size and @encodings[id].name == name }
 
@@ -136,6 +152,11 @@ fn Catalog.add(edit self, variant: Variant) {
   block = @space.allocate(variant.payload_bits()) else panic("the room was checked")
   @ids[variant.name] = @encodings.size
   @encodings.push(Encoding.new(variant, block, @word_bits))
+}
+
+// Whether none of the first `count` variants has a word in the block.
+spec fn is_unused(block: Block, encodings: [Encoding], count: Int) -> Bool {
+  every id, encoding in encodings { id >= count or encoding.block.is_apart_from(block) }
 }
 
 // Whether each variant has a name of its own, and so does each of its fields.

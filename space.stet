@@ -5,7 +5,7 @@
 // small for a request then add up to less than it, so it only fails if too few words are left,
 // whatever the order of the requests. This is the construction in the Kraft-Chaitin theorem.
 
-import ./block { Bits, Block }
+import ./block { Bits, Block, blocks_nest }
 
 pub type Space { pub readonly holes: List<Block>, pub readonly free_words: i128 }
   claim @free_words == word_total(@holes)
@@ -15,12 +15,15 @@ pub type Space { pub readonly holes: List<Block>, pub readonly free_words: i128 
 pub fn Space.new(word_bits: Bits) -> Space {
   claim result.free_words == 1 << word_bits
   claim every hole in result.holes { hole.last < 1 << word_bits }
+  claim every block: Block {
+    if block.last < 1 << word_bits { result.has_all_of(block) }
+  }
 
   whole = Block.whole(word_bits)
   Space { holes: [whole], free_words: whole.word_count() }
 }
 
-// Returns a block of 2^bits words that were free, or none if there aren't that many.
+// Returns the lowest block of 2^bits words that were free, or none if there aren't that many.
 pub fn Space.allocate(edit self, bits: Bits) -> Block? {
   claim (result is none) == (old @free_words < 1 << bits)
   claim if result is some(block) {
@@ -36,6 +39,16 @@ pub fn Space.allocate(edit self, bits: Bits) -> Block? {
     any before in old @holes { hole.is_inside(before) }
   }
 
+  claim if result is some(block) {
+    every other: Block {
+      if (old self).has_all_of(other) {
+        (if other.bits == bits { block.first <= other.first })
+          and (if other.is_apart_from(block) { @has_all_of(other) })
+      }
+    }
+  }
+
+  spec before = self
   at = @holes.find_where(hole => hole.bits >= bits) else {
     proof small_holes_fall_short(@holes, bits)
     return none
@@ -56,9 +69,26 @@ pub fn Space.allocate(edit self, bits: Bits) -> Block? {
     }
 
     invariant word_total(@holes) + (1 << block.bits) == @free_words
+    invariant block.first == source.first
+    invariant every other: Block {
+      if before.has_all_of(other) {
+        (any hole in @holes { other.is_inside(hole) })
+          or other.is_inside(block)
+          or block.is_inside(other)
+      }
+    }
+
     decreases block.bits
 
     (lower, upper) = block.halves()
+    prove every other: Block {
+      if other.is_inside(block) {
+        other.is_inside(lower) or other.is_inside(upper) or lower.is_inside(other)
+      }
+    } by {
+      if other.bits <= lower.bits { blocks_nest(other, lower) }
+    }
+
     @holes.insert(at, upper)
     block = lower
   }
@@ -69,6 +99,10 @@ pub fn Space.allocate(edit self, bits: Bits) -> Block? {
 
 pub spec fn Space.has_none_of(self, block: Block) -> Bool {
   every hole in @holes { hole.is_apart_from(block) }
+}
+
+pub spec fn Space.has_all_of(self, block: Block) -> Bool {
+  any hole in @holes { block.is_inside(hole) }
 }
 
 spec fn word_total(holes: [Block]) -> Int { holes.sum(hole => 1 << hole.bits) }
