@@ -58,12 +58,20 @@ pub fn Layout.new(word_bits: WordBits, variants: [Variant]) -> Layout fails Layo
 
 // Reads what `save` returned. It's refused if its tags, bit positions and room don't agree.
 pub fn Layout.load(text: [u8]) -> Layout fails LoadError {
+  claim never panics
+  claim terminates
+
   loaded = saving.load(text)
   Layout { index: Index.new(loaded.encodings), catalog: loaded }
 }
 
 // Returns the layout as JSON, with every tag and bit position, for the caller to store.
-pub fn Layout.save(self) -> Text { saving.save(@catalog) }
+pub fn Layout.save(self) -> Text {
+  claim never panics
+  claim terminates
+
+  saving.save(@catalog)
+}
 
 // Adds and retires variants, and returns the room that's left. If it fails, the layout is as it
 // was.

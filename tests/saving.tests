@@ -86,3 +86,29 @@ test "a file that was cut short is refused" {
   text = events().save().trim()
   for size in 0..text.size { expect Layout.load(text[..size]) fails :malformed(_) }
 }
+
+// Everything in a layout but its names, which `load` has nothing to check against.
+fn shape(layout: Layout) -> List<(Text, Bool, List<u64>)> {
+  layout.encodings()
+    .map(each => (each.tag_digits(), each.is_retired, each.slots.map(slot => slot.mask)))
+}
+
+test "a file with one wrong byte is refused, or has the same tags and fields" {
+  original = Layout.load(first_release)
+  wrong: u8 = each('0', '1', '9', '-', '"', ',', '}', ' ', 0, 0xff)
+  for at in 0..first_release.size {
+    var damaged = copy first_release.bytes
+    damaged[at] = wrong
+    loaded = Layout.load(damaged) catch _ { continue }
+    expect shape(loaded) == shape(original) and loaded.room() == original.room()
+  }
+}
+
+test "extreme numbers and deep nesting are refused" {
+  expect load_edited(`"shift": 5`, `"shift": -9223372036854775808`) fails :moved("key")
+  expect load_edited(`"182"`, "9".repeat(50)) fails :malformed(_)
+  expect load_edited(`"182"`, "\"{i128.min_value()}\"") fails :wrong_room(_, 182)
+  expect load_edited(`"bits": 3`, `"bits": 64`) fails :impossible(:too_wide("tick", 64, 8))
+  expect load_edited(`"shifted"`, `"code"`) fails :impossible(:repeated_field("key", "code"))
+  expect load_edited("[]", "[".repeat(100_000)) fails :malformed(_)
+}
