@@ -1,7 +1,7 @@
 // Every variant that has been given a tag, and the words that are still free.
 
 import ./block { Block }
-import ./encoding { Encoding }
+import ./encoding { Encoding, fields_fix_the_slots }
 import ./space { Space }
 import ./variant { Variant, pattern_count }
 
@@ -166,4 +166,62 @@ pub spec fn are_new(variants: [Variant], encodings: [Encoding]) -> Bool {
       and (every i in 0..j { variants[i].name != variant.name })
       and (every encoding in encodings { encoding.name != variant.name })
   }
+}
+
+// A catalog's variants could all be added to an empty one.
+pub proof fn listed_variants_fit(catalog: Catalog, variants: [Variant]) {
+  require catalog.lists(variants)
+
+  claim are_new(variants, []) and pattern_count(variants) <= 1 << catalog.word_bits
+
+  prove every id, variant in variants {
+    catalog.encodings[id].block.bits == variant.fields.sum(field => field.bits)
+  }
+}
+
+// The tags and bit positions depend only on the word's width, and on the variants in their order.
+// It makes no difference which were added together, or retired.
+pub proof fn variants_fix_the_layout(a: Catalog, b: Catalog, variants: [Variant]) {
+  require a.word_bits == b.word_bits, a.lists(variants), b.lists(variants)
+
+  claim a.reads_like(b)
+
+  first_encodings_agree(a, b, variants, variants.size)
+}
+
+proof fn first_encodings_agree(a: Catalog, b: Catalog, variants: [Variant], count: Int) {
+  require a.word_bits == b.word_bits, a.lists(variants), b.lists(variants)
+  require 0 <= count <= variants.size
+
+  claim every id in 0..count { a.encodings[id].reads_like(b.encodings[id]) }
+
+  if count > 0 {
+    id = count - 1
+    first_encodings_agree(a, b, variants, id)
+    fields_fix_the_slots(a.encodings[id], b.encodings[id], variants[id])
+
+    // Each one's block was free in the other, so neither can be the lower.
+    prove is_unused(a.encodings[id].block, b.encodings, id)
+    prove is_unused(b.encodings[id].block, a.encodings, id)
+  }
+}
+
+// Whether the two have the same width, room, variants, tags and fields, whichever are retired.
+pub spec fn Catalog.reads_like(self, other: Catalog) -> Bool {
+  @word_bits == other.word_bits
+    and @space.free_words == other.space.free_words
+    and @encodings.size == other.encodings.size
+    and every id, encoding in @encodings { encoding.reads_like(other.encodings[id]) }
+}
+
+pub spec fn Catalog.is_same_as(self, other: Catalog) -> Bool {
+  @word_bits == other.word_bits
+    and @space.free_words == other.space.free_words
+    and @encodings == other.encodings
+}
+
+// Whether it has just these variants, in this order.
+pub spec fn Catalog.lists(self, variants: [Variant]) -> Bool {
+  @encodings.size == variants.size
+    and every id, variant in variants { @encodings[id].encodes(variant) }
 }

@@ -191,6 +191,15 @@ pub spec fn binary_digits(number: Int, count: Int) -> [u8] {
 
 pub spec fn width_of(slots: [Slot]) -> Int { slots.sum(slot => slot.bits) }
 
+// Two encodings of one variant put its fields in the same places.
+internal proof fn fields_fix_the_slots(a: Encoding, b: Encoding, variant: Variant) {
+  require a.encodes(variant), b.encodes(variant)
+
+  claim a.slots == b.slots and a.block.bits == b.block.bits
+
+  prove every count in 0..=a.slots.size { width_of(a.slots[..count]) == width_of(b.slots[..count]) }
+}
+
 // No bit is spare, so two words with the same tag and the same fields are the same word.
 internal proof fn fields_fix_the_word(encoding: Encoding, a: u64, b: u64, values: [u64]) {
   require encoding.holds(a, values), encoding.holds(b, values)

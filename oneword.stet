@@ -61,6 +61,12 @@ pub fn Layout.load(text: [u8]) -> Layout fails LoadError {
   claim never panics
   claim terminates
 
+  // Whatever the text is, nothing is loaded but what it says.
+  claim if succeeds { result.is_described_by(text) }
+  claim every saved: Layout {
+    if saved.is_described_by(text) { succeeds and result.is_same_as(saved) }
+  }
+
   loaded = saving.load(text)
   Layout { index: Index.new(loaded.encodings), catalog: loaded }
 }
@@ -69,6 +75,7 @@ pub fn Layout.load(text: [u8]) -> Layout fails LoadError {
 pub fn Layout.save(self) -> Text {
   claim never panics
   claim terminates
+  claim @is_described_by(result)
 
   saving.save(@catalog)
 }
@@ -192,6 +199,13 @@ pub fn Layout.unpack(self, word: u64) -> Value? {
   id = try @index.find(@catalog, word)
   Value { id, encoding: @catalog.encodings[id], word }
 }
+
+// Whether the text is JSON that gives this layout's width, room, variants, tags and bit positions.
+pub spec fn Layout.is_described_by(self, text: [u8]) -> Bool { saving.describes(text, @catalog) }
+
+// Whether the two have the same width, room and variants, with the same ids, tags and fields, and
+// the same ones retired.
+pub spec fn Layout.is_same_as(self, other: Layout) -> Bool { @catalog.is_same_as(other.catalog) }
 
 // Returns the variant's name.
 pub fn Value.name(self) -> Str { @encoding.name }

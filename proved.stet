@@ -45,6 +45,16 @@ pub proof fn words_are_unambiguous(
   claim a == b and of_a == of_b
 }
 
+// What's saved always loads, and as the same layout.
+pub fn load_undoes_save(layout: Layout) -> Bool {
+  claim result
+
+  loaded = Layout.load(layout.save()) catch _ { return false }
+  loaded.word_bits() == layout.word_bits()
+    and loaded.encodings() == layout.encodings()
+    and loaded.room() == layout.room()
+}
+
 pub data Extension { add: List<Variant>, retire: List<Text> }
 
 // A word keeps its variant and its values through any run of extensions, whether they succeed or

@@ -8,9 +8,11 @@
 import json { Json }
 
 import ./block { Bits }
-import ./catalog { Catalog, LayoutError, WordBits }
-import ./encoding { Encoding }
-import ./variant { Field, Variant }
+import ./catalog {
+  Catalog, LayoutError, WordBits, are_new, listed_variants_fit, variants_fix_the_layout,
+}
+import ./encoding { Encoding, binary_digits }
+import ./variant { Field, Variant, pattern_count }
 
 // `free_words` shows if variants are missing from the end of the list, which moves no other tag.
 data SavedLayout { word_bits: WordBits, variants: List<SavedVariant>, free_words: i128 }
@@ -38,22 +40,69 @@ LoadError is Shown {
 }
 
 pub fn save(catalog: Catalog) -> Text {
+  claim describes(result, catalog)
+
   saved = SavedLayout {
     word_bits: catalog.word_bits,
     variants: catalog.encodings.map(saved_variant),
     free_words: catalog.space.free_words,
   }
 
-  json.pretty(json.encode(saved)) + "\n"
+  compact = json.encode(saved)
+  indented = json.pretty(compact) + "\n"
+  prove saved.describes(catalog) and json.means_strictly(compact, saved)
+
+  // `load` refuses half a surrogate pair. Indenting shouldn't add one, but std only proves that the
+  // compact text has none.
+  text = if json.has_lone_surrogate(indented) { compact } else { indented }
+  prove json.means_strictly(text, saved) and json.unmarked(text) == text
+  text
 }
 
 pub fn load(text: [u8]) -> Catalog fails LoadError {
+  claim if succeeds { describes(text, result) }
+  claim every original: Catalog {
+    if describes(text, original) { succeeds and result.is_same_as(original) }
+  }
+
   // An unknown member may be a later release's, and change what the words mean.
   saved = json.decode_strict<SavedLayout>(text) catch e { fail :malformed("{e}") }
+  rebuild(saved)
+}
+
+fn rebuild(saved: SavedLayout) -> Catalog fails LoadError {
+  claim if succeeds { saved.describes(result) }
+  claim every original: Catalog {
+    if saved.describes(original) { succeeds and result.is_same_as(original) }
+  }
+
+  variants = saved.variants.map(listed_variant)
+  prove every original: Catalog {
+    if saved.describes(original) { original.lists(variants) }
+  }
+
+  prove every original: Catalog {
+    if saved.describes(original) {
+      are_new(variants, []) and pattern_count(variants) <= 1 << saved.word_bits
+    }
+  } by {
+    if saved.describes(original) { listed_variants_fit(original, variants) }
+  }
 
   var catalog = Catalog.new(saved.word_bits)
-  catalog.add_all(saved.variants.map(listed_variant)) catch e { fail :impossible(e) }
+  catalog.add_all(variants) catch e { fail :impossible(e) }
+  spec added = catalog
+  prove every original: Catalog {
+    if saved.describes(original) { added.reads_like(original) }
+  } by {
+    if saved.describes(original) { variants_fix_the_layout(added, original, variants) }
+  }
+
   for id, variant in saved.variants {
+    invariant catalog.reads_like(added)
+    invariant every i in 0..id { saved.variants[i].describes(catalog.encodings[i]) }
+    invariant every i in id..variants.size { not catalog.encodings[i].is_retired }
+
     if variant.is_retired { catalog.retire(variant.name) }
     if saved_variant(catalog.encodings[id]) != variant { fail :moved(variant.name) }
   }
@@ -64,6 +113,8 @@ pub fn load(text: [u8]) -> Catalog fails LoadError {
 }
 
 fn saved_variant(encoding: Encoding) -> SavedVariant {
+  claim result.describes(encoding)
+
   SavedVariant {
     name: encoding.name,
     tag: encoding.tag_digits(),
@@ -78,4 +129,29 @@ fn saved_variant(encoding: Encoding) -> SavedVariant {
 
 fn listed_variant(saved: SavedVariant) -> Variant {
   Variant(saved.name, saved.fields.map(field => Field(field.name, field.bits)))
+}
+
+pub spec fn describes(text: [u8], catalog: Catalog) -> Bool {
+  is_utf8(json.unmarked(text)) and any saved: SavedLayout {
+    json.means_strictly(json.unmarked(text), saved) and saved.describes(catalog)
+  }
+}
+
+spec fn SavedLayout.describes(self, catalog: Catalog) -> Bool {
+  @word_bits == catalog.word_bits
+    and @free_words == catalog.space.free_words
+    and @variants.size == catalog.encodings.size
+    and every id, variant in @variants { variant.describes(catalog.encodings[id]) }
+}
+
+spec fn SavedVariant.describes(self, encoding: Encoding) -> Bool {
+  @name == encoding.name
+    and @tag.bytes == binary_digits(encoding.tag(), encoding.tag_bits)
+    and @is_retired == encoding.is_retired
+    and @fields.size == encoding.slots.size
+    and every at, slot in encoding.slots {
+      @fields[at].name == slot.name
+        and @fields[at].bits == slot.bits
+        and @fields[at].shift == slot.shift
+    }
 }

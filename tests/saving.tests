@@ -112,3 +112,9 @@ test "extreme numbers and deep nesting are refused" {
   expect load_edited(`"shifted"`, `"code"`) fails :impossible(:repeated_field("key", "code"))
   expect load_edited("[]", "[".repeat(100_000)) fails :malformed(_)
 }
+
+test "a name that looks like half a surrogate pair is saved like any other" {
+  layout = Layout.new(8, [Variant(each(`\ud83d`, `\\ud83d`, "😀"))])
+  expect layout.save().starts_with("\{\n  \"word_bits\": 8,\n")
+  expect Layout.load(layout.save()).encodings() == layout.encodings()
+}
