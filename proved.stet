@@ -1,7 +1,7 @@
 // Laws about several calls. This file is only here for its proofs, and users can't import it.
 
 import ./encoding { fields_fix_the_word }
-import ./oneword { Id, Layout, Variant }
+import ./oneword { Id, Layout, LoadError, Variant }
 
 // What's packed unpacks as the same variant, with the same values.
 pub fn unpack_undoes_pack(layout: Layout, id: Id, values: [u64]) -> Bool {
@@ -55,21 +55,37 @@ pub fn load_undoes_save(layout: Layout) -> Bool {
     and loaded.room() == layout.room()
 }
 
-pub data Extension { add: List<Variant>, retire: List<Text> }
+// What can happen to a layout over a program's life. `next_release` saves it and loads the text.
+pub type Step = extend(add: List<Variant>, retire: List<Text>) | next_release
 
-// A word keeps its variant and its values through any run of extensions, whether they succeed or
-// not.
-pub fn words_keep_their_meaning(take layout: Layout, word: u64, extensions: [Extension]) -> Bool {
+// A refused extension is ignored, but a refused load would break the laws below.
+fn take_step(edit layout: Layout, step: Step) fails LoadError {
+  spec before = (old layout).encodings()
+
+  claim succeeds and layout.encodings().size >= before.size
+  claim every id, each in before {
+    layout.encodings()[id].reads_like(each)
+      and (layout.encodings()[id].is_retired or not each.is_retired)
+  }
+
+  match step {
+    :extend(add, retire) => _ = layout.extend(add, retire) catch _ { return }
+    :next_release => layout = Layout.load(layout.save())
+  }
+}
+
+// A word keeps its variant and its values through any run of extensions and releases.
+pub fn words_keep_their_meaning(take layout: Layout, word: u64, steps: [Step]) -> Bool {
   claim result
 
   first = copy layout
   meant = first.unpack(word) else return true
-  for extension in extensions {
+  for step in steps {
     // The word's variant keeps its id, its tag and its fields.
     invariant layout.encodings().size > meant.id
       and layout.encodings()[meant.id].reads_like(meant.encoding)
 
-    _ = layout.extend(extension.add, extension.retire) catch _ { continue }
+    take_step(edit layout, step) catch _ { return false }
   }
 
   layout.unpack(word) is some(value)
@@ -79,11 +95,12 @@ pub fn words_keep_their_meaning(take layout: Layout, word: u64, extensions: [Ext
     and value.fields() == meant.fields()
 }
 
-// Once a variant is retired, none of its words is ever packed again, by any variant.
+// Once a variant is retired, none of its words is ever packed again, by any variant in any
+// release.
 pub fn retired_words_never_return(
   take layout: Layout,
   word: u64,
-  extensions: [Extension],
+  steps: [Step],
   id: Id,
   values: [u64],
 ) -> Bool {
@@ -93,10 +110,10 @@ pub fn retired_words_never_return(
   meant = first.unpack(word) else return true
   if not meant.is_retired() { return true }
 
-  for extension in extensions {
+  for step in steps {
     invariant layout.encodings()[meant.id].owns(word) and layout.encodings()[meant.id].is_retired
 
-    _ = layout.extend(extension.add, extension.retire) catch _ { continue }
+    take_step(edit layout, step) catch _ { return false }
   }
 
   packed = layout.pack_id(id, values) catch _ { return true }
