@@ -62,11 +62,6 @@ internal fn Encoding.new(variant: Variant, block: Block, word_bits: Bits) -> Enc
       slot.shift == if slot.bits == 0 { 0 } else { block.bits - width_of(slots[..i + 1]) }
     }
 
-    invariant every slot in slots {
-      slot.shift + slot.bits <= block.bits
-        and (slot.shift >= bits_below or slot.shift + slot.bits == 0)
-    }
-
     bits_below -= field.bits
     slots.push(Slot.new(field, bits_below))
   }
@@ -105,7 +100,7 @@ pub fn Encoding.tag_digits(self) -> Text {
   for bit in reverse 0..@tag_bits {
     invariant digits.bytes == binary_digits(tag / (1 << bit), @tag_bits - bit)
 
-    prove (tag >> bit) / 2 == tag / (1 << (bit + 1)) by { cases bit }
+    prove (tag >> bit) / 2 == tag / (1 << (bit + 1))
     digits.push(if (tag >> bit) % 2 == 0 { '0' } else { '1' })
   }
 

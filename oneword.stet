@@ -122,8 +122,6 @@ pub fn Layout.extend(edit self, add: [Variant] = [], retire: [Text] = []) -> Roo
   @catalog.add_all(add)
   spec added = @catalog
   for at, name in retire {
-    invariant @catalog.word_bits == added.word_bits and @catalog.space == added.space
-    invariant identical(@catalog.ids, added.ids) and @catalog.encodings.size == added.encodings.size
     invariant every id, each in @catalog.encodings {
       each.reads_like(added.encodings[id])
         and each.is_retired == (added.encodings[id].is_retired or retire[..at].has(each.name))

@@ -54,9 +54,7 @@ pub fn save(catalog: Catalog) -> Text {
 
   // `load` refuses half a surrogate pair. Indenting shouldn't add one, but std only proves that the
   // compact text has none.
-  text = if json.has_lone_surrogate(indented) { compact } else { indented }
-  prove json.means_strictly(text, saved) and json.unmarked(text) == text
-  text
+  if json.has_lone_surrogate(indented) { compact } else { indented }
 }
 
 pub fn load(text: [u8]) -> Catalog fails LoadError {
@@ -77,6 +75,8 @@ fn rebuild(saved: SavedLayout) -> Catalog fails LoadError {
   }
 
   variants = saved.variants.map(listed_variant)
+
+  // If some layout was saved as this, its variants fit again, and get the same tags again.
   prove every original: Catalog {
     if saved.describes(original) { original.lists(variants) }
   }
@@ -131,6 +131,7 @@ fn listed_variant(saved: SavedVariant) -> Variant {
   Variant(saved.name, saved.fields.map(field => Field(field.name, field.bits)))
 }
 
+// Whether the text is JSON for a SavedLayout that matches the catalog in every member.
 pub spec fn describes(text: [u8], catalog: Catalog) -> Bool {
   is_utf8(json.unmarked(text)) and any saved: SavedLayout {
     json.means_strictly(json.unmarked(text), saved) and saved.describes(catalog)

@@ -39,6 +39,7 @@ pub fn Space.allocate(edit self, bits: Bits) -> Block? {
     any before in old @holes { hole.is_inside(before) }
   }
 
+  // No free block of that size was lower, and every block that it doesn't touch is still whole.
   claim if result is some(block) {
     every other: Block {
       if (old self).has_all_of(other) {
@@ -70,6 +71,8 @@ pub fn Space.allocate(edit self, bits: Bits) -> Block? {
 
     invariant word_total(@holes) + (1 << block.bits) == @free_words
     invariant block.first == source.first
+
+    // A block that was free is still in one hole, unless it overlaps the one that's being cut.
     invariant every other: Block {
       if before.has_all_of(other) {
         (any hole in @holes { other.is_inside(hole) })
