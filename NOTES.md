@@ -16,7 +16,7 @@
 7. A saved layout loads as the same layout, in this release and in every later one.
 
 ## Other rules
-- Variants get their tags in the order that they're listed, each from the smallest run of free words that can hold it. Loading repeats that, so changing how tags are chosen would break rule 7.
+- Variants get their tags in the order that they're listed, each the lowest tag of its length that's still free. Loading repeats that, so changing how tags are chosen would break rule 7.
 - The word 0 belongs to the first variant, with every field 0. To make it mean "nothing", list a variant with no fields first.
 - A field may have no bits, and then only holds 0. A layout may have no variants.
 - A name can be any text, and names are compared byte for byte.

@@ -58,21 +58,42 @@ A width has a ranged type, so if one comes from input, check it with `Bits.of(n)
 
 A retired variant can't be packed, but its words still unpack. It keeps its tag and its name for good, so retiring frees no room, and to change a variant's fields you add one with a new name.
 
-Don't edit a saved layout. `load` refuses one whose tags, positions and room disagree, as after a bad merge, but it can't notice an edit that keeps them consistent, such as swapping two names.
+Don't edit a saved layout. `load` refuses one whose tags, positions and room disagree, as after a bad merge, but it can't notice an edit that keeps them consistent, such as swapping two names or changing `is_retired`. Nor can it tell that a file is out of date, so always extend the latest one.
 
 ## What's proved
-These hold for every word width, list of variants and word. The claims are in oneword.stet and proved.stet.
+These hold for every word width, list of variants, word and text. The claims are in oneword.stet and proved.stet, and on the types in catalog.stet, encoding.stet and slot.stet.
+
+Words:
 - No word belongs to two variants, and `unpack` finds the variant whenever there is one.
 - `pack` succeeds exactly when the variant exists, isn't retired, and is given one value that fits for each field. The word fits the layout's width, and unpacks as that variant with those values.
-- `Layout.new` and `extend` succeed exactly when the bit patterns fit in the free words, no variant's name is used twice, no variant has two fields of one name, and each name to retire was in the layout. Each new variant has the fields that were listed.
-- After any run of extensions, an old word unpacks as the same variant with the same values. A refused extension changes nothing.
-- `extend` retires just the variants that it's asked to, and no word of a retired variant is ever packed again, by any variant.
+- A word that unpacks packs back to itself, unless its variant is retired.
+- A variant's tag takes the highest bits, and its fields fill the rest in their listed order. `tag_digits()` is that tag in binary, with `tag_bits` digits.
+- `field_at` returns the number in that field's bits, and so does `(word & mask) >> shift`. `field(name)` returns the field of that name, and none only if there isn't one.
+
+Layouts:
+- `Layout.new` and `extend` succeed exactly when the bit patterns fit in the free words, no variant's name is used twice, no variant has two fields of one name, and each name to retire was in the layout. Each new variant has the fields that were listed. A refused extension changes nothing.
+- Each variant gets the lowest tag of its length that the variants before it left free.
+- `extend` retires just the variants that it's asked to.
 - The free words that are reported are those that no variant uses, retired or not, and `widest_payload` and `variants_of` are exact for that number.
-- `Layout.new`, `extend`, `pack`, `pack_id` and `unpack` always end, and never panic.
+
+From one release of your program to the next:
+- What `save` returns always loads, with the same width, room, ids, names, tags and fields, and the same variants retired.
+- If any text loads, even a damaged one, the layout is just what that text says, and all of these proofs hold for it.
+- After any run of extensions, saves and loads, an old word unpacks as the same variant with the same values, and no word of a retired variant is ever packed again, by any variant.
+
+`Layout.new`, `extend`, `save`, `load`, `pack`, `pack_id` and `unpack` always end, and never panic. `unpack` allocates nothing.
+
+### Where the proofs stop
+- They cover a text that this version of the package saved, and that reaches `load` unchanged. Storing it is up to you.
+- They rely on the claims of Stet's standard library, including those about its JSON, and suppose that memory doesn't run out.
+- `field_at` checks its position as it runs, and panics if the variant has no such field.
 
 ## What's only tested
-- That a saved layout loads as the same layout, and that the format stays the same. `load` also checks the text against the layout that it builds, on every call. Whatever it returns is a layout for which the proofs hold.
-- That fields sit in their listed order, that every word of a variant packs back to itself, and what `tag_digits()` and `field(name)` return. Most of this is compared with a plain model that reads words as strings of digits.
+- That files from an earlier version of this package still load, and that the JSON keeps its member names and its spacing. The tests pin saved layouts of 8, 32 and 64 bits, and the meaning of some of their words.
+- Which error a refusal gives, and the text of each error and of a `Room`.
+- That a file with one wrong byte is refused, or else differs only in a name. One file is tried, with ten wrong bytes at each position.
+
+The tests also compare the package with a plain model, which chooses its own tags and reads words as strings of digits.
 
 ## Speed
 bench/main.stet times the calls. With up to 256 variants of three fields, `pack_id` takes about 5 ns, `pack` 25 ns, and `unpack` with three field reads 10 to 25 ns. `unpack` is a binary search, and takes about 250 ns with a million variants, which take about a second to lay out and three to load. Each `extend` sorts the variants again, so add many in one call.
