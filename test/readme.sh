@@ -1,0 +1,69 @@
+#!/bin/sh
+# Builds the two programs in README.md as a user would, and checks that a copy of them can't lose a
+# saved layout.
+set -eu
+
+package=$PWD
+work=$(mktemp -d)
+trap 'rm -rf "$work"' EXIT
+cd "$work"
+
+status=0
+report() {
+  echo "$1" >&2
+  status=1
+}
+
+# Prints the README's nth program.
+example() {
+  awk -v n="$1" '/^```/ { inside = /stet/ && ++seen == n; next } inside' "$package/README.md"
+}
+
+# Runs stet in the user's project, and only shows what it printed if it fails.
+user_stet() {
+  (cd user && stet "$@") > stet.log 2>&1 || { cat stet.log >&2; exit 1; }
+}
+
+# Builds the program on standard input under the given name.
+build() {
+  cat > user/src/main.stet
+  user_stet needs src/main.stet --fix
+  user_stet build src/main.stet --dev -o "../$1"
+}
+
+mkdir user
+user_stet new . tool empty
+user_stet add "$package" local/oneword
+example 1 | build create
+example 2 | build add_scroll
+example 2 | sed 's/"scroll"/"zoom"/' | build add_zoom
+
+[ "$(./create)" = "8141 is key [1, 65]" ] || report "the first program printed something else"
+[ "$(./add_scroll)" = "24575 of 65536 words free, for a payload of up to 14 bits" ] ||
+  report "the second program printed something else"
+
+cp events.json extended.json
+for program in create add_scroll; do
+  if "./$program" > /dev/null 2>&1; then report "$program wasn't refused the second time"; fi
+  cmp -s events.json extended.json || report "running $program again changed the saved layout"
+  cp extended.json events.json
+done
+
+rm events.json
+if ./add_scroll > /dev/null 2>&1 || [ -e events.json ]; then
+  report "a missing layout was extended"
+fi
+
+for round in $(seq 20); do
+  rm -f events.json
+  ./create > /dev/null
+  ./add_scroll > /dev/null &
+  ./add_zoom > /dev/null || report "add_zoom failed beside add_scroll"
+  wait $! || report "add_scroll failed beside add_zoom"
+  if ! grep -q '"scroll"' events.json || ! grep -q '"zoom"' events.json; then
+    report "of two extensions at the same time, one was lost in round $round"
+    break
+  fi
+done
+
+exit $status
