@@ -17,7 +17,8 @@ fn main() {
     Variant("quit"),                                            // 1001000000000000
   ])
 
-  io.save("events.json", layout.save())
+  // This fails if the file exists. Replacing it would forget the tags that were given out since.
+  io.save_new("events.json", layout.save())
 
   word = layout.pack("key", [1, 65])
   if layout.unpack(word) is some(value) {
@@ -33,12 +34,19 @@ import io
 import local/oneword { Field, Layout, Variant }
 
 fn main() {
-  var layout = Layout.load(io.read("events.json"))
-  room = layout.extend(add: [Variant("scroll", [Field("lines", 12)])], retire: ["quit"])
-  io.save("events.json", layout.save())
+  // Updates take turns. With a read and a save, two runs at once could give out the same tag.
+  io.update("events.json", saved => {
+    var layout = Layout.load(saved else fail io.error("events.json", :missing))
+    _ = layout.extend(add: [Variant("scroll", [Field("lines", 12)])], retire: ["quit"])
+    layout.save().into_bytes()
+  })
+
+  room = Layout.load(io.read("events.json")).room()
   Console.print("{room}")  // 24575 of 65536 words free, for a payload of up to 14 bits
 }
 ```
+
+Each of those is run once, and fails without changing the file if it's run again. A program that only packs and unpacks words just calls `Layout.load`.
 
 | Call | What it does |
 |-|-|
@@ -92,6 +100,7 @@ From one release of your program to the next:
 - That files from an earlier version of this package still load, and that the JSON keeps its member names and its spacing. The tests pin saved layouts of 8, 32 and 64 bits, and the meaning of some of their words.
 - Which error a refusal gives, and the text of each error and of a `Room`.
 - That a file with one wrong byte is refused, or else differs only in a name. One file is tried, with ten wrong bytes at each position.
+- That the two programs above don't replace a saved layout, or lose an extension when two run at once.
 
 The tests also compare the package with a plain model, which chooses its own tags and reads words as strings of digits.
 
