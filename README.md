@@ -105,4 +105,6 @@ From one release of your program to the next:
 The tests also compare the package with a plain model, which chooses its own tags and reads words as strings of digits.
 
 ## Speed
-bench/main.stet times the calls. With up to 256 variants of three fields, `pack_id` takes about 5 ns, `pack` 25 ns, and `unpack` with three field reads 10 to 25 ns. `unpack` is a binary search, and takes about 250 ns with a million variants, which take about a second to lay out and three to load. Each `extend` sorts the variants again, so add many in one call.
+bench/main.stet times the calls. With up to 256 variants of three fields, `pack_id` takes about 5 ns, `pack` 25 ns, and `unpack` with three field reads 10 to 25 ns. `unpack` is a binary search, and takes about 250 ns with a million variants, which take about a second to lay out and three to load.
+
+Adding 65,536 variants one call at a time takes 25 to 350 ms. Each moves the index entries of the variants whose tags are higher, so in the worst order that time still grows with the square of their number. Add more than that in one call.

@@ -5,6 +5,9 @@
 import ./catalog { Catalog }
 import ./encoding { Encoding }
 
+// An insertion moves the entries after it, and this many cost about as much as sorting them all.
+const max_insertions = 128
+
 data Entry { first_word: u64, id: Size }
 
 pub type Index { entries: List<Entry> }
@@ -19,6 +22,26 @@ pub fn Index.new(encodings: [Encoding]) -> Index {
     List.filled_by(encodings.size, id => Entry { first_word: encodings[id].block.first, id })
   entries.sort_by(entry => entry.first_word)
   Index { entries }
+}
+
+// Adds the encodings from the id `first_new` on.
+pub fn Index.extend(edit self, encodings: [Encoding], first_new: Size) {
+  proved require first_new <= encodings.size and @covers(encodings[..first_new])
+
+  claim @covers(encodings)
+
+  if encodings.size - first_new > max_insertions {
+    self = Index.new(encodings)
+    return
+  }
+
+  for id in first_new..encodings.size {
+    invariant @covers(encodings[..id])
+
+    first_word = encodings[id].block.first
+    at = @entries.partition_point(entry => entry.first_word <= first_word)
+    @entries.insert(at, Entry { first_word, id })
+  }
 }
 
 pub fn Index.find(self, catalog: Catalog, word: u64) -> Size? {

@@ -119,7 +119,9 @@ pub fn Layout.extend(edit self, add: [Variant] = [], retire: [Text] = []) -> Roo
     fail LayoutError.unknown_name(name)
   }
 
+  first_new = @catalog.encodings.size
   @catalog.add_all(add)
+  @index.extend(@catalog.encodings, first_new)
   spec added = @catalog
   for at, name in retire {
     invariant every id, each in @catalog.encodings {
@@ -130,7 +132,6 @@ pub fn Layout.extend(edit self, add: [Variant] = [], retire: [Text] = []) -> Roo
     @catalog.retire(name)
   }
 
-  @index = Index.new(@catalog.encodings)
   @room()
 }
 

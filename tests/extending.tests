@@ -15,6 +15,17 @@ test "small variants that come first don't crowd out a large one" {
   expect layout.extend(add: [sized("large", 7)]).free_words == 0
 }
 
+test "old and new words unpack, however many variants are added at once" {
+  count = each(0, 1, 128, 129, 1000)
+  var layout = events()
+  _ = layout.extend(add: List.filled_by(count, n => sized("new {n}", n * 3 % 5)))
+  expect layout.encodings().size == 3 + count
+  for id, encoding in layout.encodings() {
+    largest = encoding.slots.map(slot => slot.max_value)
+    expect layout.unpack(layout.pack_id(id, largest))?.id == id
+  }
+}
+
 test "a refused extension adds none of its variants" {
   var layout = events()
   expect layout.extend(add: [Variant("ok"), sized("big", 15)]) fails :no_room(32769, 28671)
