@@ -3,6 +3,8 @@ import ./variant { Field }
 
 // Encodes a variant in the second block of its size, so that its tag ends in a 1.
 fn second_encoding(word_bits: Bits, variant: Variant) -> Encoding {
+  require variant.repeated_field() is none and variant.payload_bits() < word_bits
+
   var space = Space.new(word_bits)
   _ = space.allocate(variant.payload_bits())
   block = space.allocate(variant.payload_bits()) else panic("the word has room for two")
