@@ -40,6 +40,16 @@ test "the room says what else would fit" {
   expect "{room}" == "28671 of 65536 words free, for a payload of up to 14 bits"
 }
 
+test "a 1-bit word is filled one word at a time" {
+  var layout = Layout.new(1, [])
+  expect layout.word_bits() == 1
+  expect "{layout.room()}" == "2 of 2 words free, for a payload of up to 1 bit"
+  expect "{layout.extend(add: [Variant("no")])}"
+    == "1 of 2 words free, for a payload of up to 0 bits"
+  expect "{layout.extend(add: [Variant("yes")])}" == "0 of 2 words free"
+  expect tags(layout) == ["0", "1"]
+}
+
 test "an empty 64-bit layout has room for every word, and a full one for none" {
   var layout = Layout.new(64, [])
   expect layout.room().variants_of(0) == i128(1) << 64 and layout.room().widest_payload() == 64
