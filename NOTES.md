@@ -1,6 +1,8 @@
 # Notes
 
 ## Open questions about the spec
+- **Should `load` notice an edit that leaves the file consistent?** SPEC.md doesn't speak of edited files, so it doesn't. Changing `is_retired` lets a retired variant be packed, swapping two names changes what old words mean, and deleting a retired last variant and correcting `free_words` gives its tag out again. A checksum would catch these, but the package as it is today would refuse files that have one, and two branches that each retire a variant could no longer be merged.
+- **Should the package notice that a file is out of date?** It only sees one text, so it doesn't, and extending an old copy gives out tags that a later copy has used. It could offer a call that checks that one layout continues another, for a program to run against its last release's file. That would catch the edits above too, and wouldn't change the format.
 - **What does a retired variant's word mean?** SPEC.md says that an old word's meaning never changes, so it still unpacks, and is marked as retired. Only packing is refused.
 - **Can a retired name come back?** SPEC.md only speaks of tags. A name is refused too, since a program that matches on names would take an old word for the new variant.
 - **Can a field be signed?** SPEC.md gives a field only a width, so every field is unsigned.

@@ -66,7 +66,7 @@ A width has a ranged type, so if one comes from input, check it with `Bits.of(n)
 
 A retired variant can't be packed, but its words still unpack. It keeps its tag and its name for good, so retiring frees no room, and to change a variant's fields you add one with a new name.
 
-Don't edit a saved layout. `load` refuses one whose tags, positions and room disagree, as after a bad merge, but it can't notice an edit that keeps them consistent, such as swapping two names or changing `is_retired`. Nor can it tell that a file is out of date, so always extend the latest one.
+Don't edit a saved layout. `load` refuses one whose tags, positions and room disagree, as after a bad merge, but it can't notice an edit that keeps them consistent, such as swapping two names or changing `is_retired`. If it refuses a file, restore a good copy: correcting `free_words` by hand can give a deleted variant's tag out again. Nor can `load` tell that a file is out of date, so always extend the latest one.
 
 ## What's proved
 These hold for every word width, list of variants, word and text. The claims are in oneword.stet and proved.stet, and on the types in catalog.stet, encoding.stet and slot.stet.
@@ -94,6 +94,7 @@ From one release of your program to the next:
 ### Where the proofs stop
 - They cover a text that this version of the package saved, and that reaches `load` unchanged. Storing it is up to you.
 - They rely on the claims of Stet's standard library, including those about its JSON, and suppose that memory doesn't run out.
+- A width that's out of range, as in `Field("x", n)` where n is 65, panics in your code before the call begins.
 - `field_at` checks its position as it runs, and panics if the variant has no such field.
 
 ## What's only tested
