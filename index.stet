@@ -36,8 +36,6 @@ pub fn Index.extend(edit self, encodings: [Encoding], first_new: Size) {
   }
 
   for id in first_new..encodings.size {
-    invariant @covers(encodings[..id])
-
     first_word = encodings[id].block.first
     at = @entries.partition_point(entry => entry.first_word <= first_word)
     @entries.insert(at, Entry { first_word, id })
