@@ -102,6 +102,7 @@ From one release of your program to the next:
 - Which error a refusal gives, and the text of each error and of a `Room`.
 - That a file with one wrong byte is refused, or else differs only in a name. One file is tried, with ten wrong bytes at each position.
 - That the two programs above don't replace a saved layout, or lose an extension when two run at once.
+- That 16,384 variants take at most 50 times as long to add and retire in small calls as in one.
 
 The tests also compare the package with a plain model, which chooses its own tags and reads words as strings of digits.
 
