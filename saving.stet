@@ -2,8 +2,8 @@
 //
 // Loading lays the saved variants out again, in the order that they were added, and then compares
 // the result with the text. So a loaded layout keeps every rule that a new one does, and a bad
-// merge or a deleted variant is refused before it can give out a tag twice. It also means that the
-// way space.stet chooses blocks is part of this format.
+// merge or a deleted variant is refused, unless the other tags and the room agree with it. It also
+// means that the way space.stet chooses blocks is part of this format.
 
 import json { Json }
 
