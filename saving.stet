@@ -34,7 +34,9 @@ LoadError is Shown {
       :impossible(reason) => "the saved variants can't be laid out: {reason}"
       :moved(variant) =>
         "the saved layout was edited: the tag or fields of {variant} aren't where they belong"
-      :wrong_room(saved, free) => "the saved layout was edited: it says that {saved} words are free, but its variants leave {free}"
+      // This gives no number, since the right one would make a file that has lost a variant load.
+      :wrong_room(..) =>
+        "the saved layout was edited: its room doesn't match its variants, so restore a good copy"
     }
   }
 }

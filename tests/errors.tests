@@ -53,6 +53,9 @@ test "a refused file says why, and where" {
     == "the saved variants can't be laid out: another variant is already named key"
   expect load_refusal(`"1000"`, `"1010"`)
     == "the saved layout was edited: the tag or fields of key aren't where they belong"
-  expect load_refusal("28671", "28670")
-    == "the saved layout was edited: it says that 28670 words are free, but its variants leave 28671"
+}
+
+test "a file with the wrong room isn't told the number that would make it load" {
+  expect load_refusal("28671", each("28670", "286710", "-28671"))
+    == "the saved layout was edited: its room doesn't match its variants, so restore a good copy"
 }
