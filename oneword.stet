@@ -9,6 +9,7 @@ must only panic explicitly
 
 import ./block
 import ./catalog { Catalog, are_new }
+import ./continuity
 import ./encoding
 import ./index { Index }
 import ./room
@@ -26,6 +27,7 @@ pub type Room = room.Room
 pub type LayoutError = catalog.LayoutError
 pub type PackError = encoding.PackError
 pub type LoadError = saving.LoadError
+pub type ContinuityError = continuity.ContinuityError
 
 // A variant's position in the order that they were added, counting from 0. It never changes.
 pub type Id = Int
@@ -133,6 +135,12 @@ pub fn Layout.extend(edit self, add: [Variant] = [], retire: [Text] = []) -> Roo
   }
 
   @room()
+}
+
+// Fails unless some run of extensions, or none, could have made this layout from the earlier one.
+// A different word width is reported first, and otherwise the lowest id that has something wrong.
+pub fn Layout.check_continues(self, earlier: Layout) fails ContinuityError {
+  continuity.check(@catalog, earlier.catalog)
 }
 
 pub fn Layout.room(self) -> Room {

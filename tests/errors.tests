@@ -59,3 +59,20 @@ test "a file with the wrong room isn't told the number that would make it load" 
   expect load_refusal("28671", each("28670", "286710", "-28671"))
     == "the saved layout was edited: its room doesn't match its variants, so restore a good copy"
 }
+
+fn continuity_refusal(later: Layout, earlier: Layout) -> Text {
+  later.check_continues(earlier) catch e { return "{e}" }
+  "accepted"
+}
+
+test "a layout that doesn't continue another says why" {
+  quit = Layout.new(16, [Variant("quit")])
+  var retired = copy quit
+  _ = retired.extend(retire: ["quit"])
+  expect continuity_refusal(Layout.new(32, []), quit) == "the word had 16 bits, and has 32"
+  expect continuity_refusal(quit, Layout.new(1, [])) == "the word had 1 bit, and has 16"
+  expect continuity_refusal(Layout.new(16, []), quit) == "quit is missing"
+  expect continuity_refusal(events(), quit) == "quit is replaced by click"
+  expect continuity_refusal(Layout.new(16, [sized("quit", 1)]), quit) == "quit's fields differ"
+  expect continuity_refusal(quit, retired) == "quit is no longer retired"
+}

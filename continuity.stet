@@ -1,0 +1,38 @@
+// Whether some run of extensions could have made one layout from another.
+
+import ./catalog { Catalog }
+
+// Each `variant` is a name in the earlier layout.
+pub type ContinuityError =
+  | different_width(earlier_bits: Int, later_bits: Int)
+  | missing(variant: Text)
+  | replaced(variant: Text, replacement: Text)
+  | different_fields(variant: Text)
+  | no_longer_retired(variant: Text)
+
+ContinuityError is Shown {
+  fn text(self) -> Text {
+    match self {
+      :different_width(earlier_bits, later_bits) =>
+        "the word had {earlier_bits.with_noun("bit", "bits")}, and has {later_bits}"
+      :missing(variant) => "{variant} is missing"
+      :replaced(variant, replacement) => "{variant} is replaced by {replacement}"
+      :different_fields(variant) => "{variant}'s fields differ"
+      :no_longer_retired(variant) => "{variant} is no longer retired"
+    }
+  }
+}
+
+pub fn check(later: Catalog, earlier: Catalog) fails ContinuityError {
+  if later.word_bits != earlier.word_bits {
+    fail :different_width(earlier.word_bits, later.word_bits)
+  }
+
+  // Tags aren't compared. A variant's tag can only differ if its fields do, or an earlier one's.
+  for id, before in earlier.encodings {
+    after = later.encodings.get(id) else fail :missing(before.name)
+    if after.name != before.name { fail :replaced(before.name, after.name) }
+    if after.slots != before.slots { fail :different_fields(before.name) }
+    if before.is_retired and not after.is_retired { fail :no_longer_retired(before.name) }
+  }
+}
