@@ -1,7 +1,7 @@
 // Compares the package with a plain model, in which a word is a string of binary digits. The model
 // takes nothing from the package, and chooses its own tags.
 
-import oneword { Field, Layout, Variant }
+import oneword { ContinuityError, Field, Layout, Variant }
 
 data Known { variant: Variant, tag: Text, is_retired: Bool = false }
 data Model { word_bits: Int, known: List<Known> = [] }
@@ -60,6 +60,29 @@ fn Model.readings(self, word: u64) -> List<(Int, List<u64>)> {
   }
 
   readings
+}
+
+// Returns every reason why this doesn't continue the earlier model, in order of precedence.
+fn Model.breaks_with(self, earlier: Model) -> List<ContinuityError> {
+  var reasons = List<ContinuityError>()
+  if @word_bits != earlier.word_bits {
+    reasons.push(:different_width(earlier.word_bits, @word_bits))
+  }
+
+  for id, was in earlier.known {
+    name = was.variant.name
+    if id >= @known.size {
+      reasons.push(:missing(name))
+      continue
+    }
+
+    now = @known[id]
+    if now.variant.name != name { reasons.push(:replaced(name, now.variant.name)) }
+    if now.variant.fields != was.variant.fields { reasons.push(:different_fields(name)) }
+    if was.is_retired and not now.is_retired { reasons.push(:no_longer_retired(name)) }
+  }
+
+  reasons
 }
 
 fn number(digits: Str) -> u64 {
@@ -181,5 +204,52 @@ test "every list of up to 5 variants is laid out in 4 bits exactly when it could
         expect Layout.new(4, variants) fails :no_room(..)
       }
     }
+  }
+}
+
+fn expect_same_verdict(later: (Layout, Model), earlier: (Layout, Model)) {
+  reasons = later.1.breaks_with(earlier.1)
+  later.0.check_continues(earlier.0) catch reason {
+    expect reasons.first() == reason
+    return
+  }
+
+  expect reasons == []
+  for id, was in earlier.1.known { expect later.1.known[id].tag == was.tag }
+}
+
+test "two branches continue their common start, and each other as the model says" (
+  common: List<Step>,
+  ours: List<Step>,
+  theirs: List<Step>,
+) {
+  bits = each(4, 64)
+  start = take_steps(bits, common)
+  branches = [take_steps(bits, common + ours), take_steps(bits, common + theirs)]
+  for branch in branches {
+    expect branch.0.check_continues(start.0) succeeds
+    expect_same_verdict(start, branch)
+    for other in branches { expect_same_verdict(branch, other) }
+  }
+}
+
+// Every layout of 2 or 3 bits whose variants are v0 and v1, or fewer, with three choices of fields.
+fn small_layouts() -> List<(Layout, Model)> {
+  var choices: List<List<Step>> = [[]]
+  for name in 0..2 {
+    for (payload, first_field) in [(0, 0), (50, 0), (50, 100)] {
+      add = Step.add(Shape { name, payload, first_field })
+      choices.push([add])
+      choices.push([add, :retire(name)])
+    }
+  }
+
+  [2, 3].flat_map(bits => choices.flat_map(a => choices.map(b => take_steps(bits, a + b))))
+}
+
+test "every pair of small layouts gets the model's verdict" {
+  layouts = small_layouts()
+  for later in layouts {
+    for earlier in layouts { expect_same_verdict(later, earlier) }
   }
 }
