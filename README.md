@@ -48,6 +48,24 @@ fn main() {
 
 Each of those is run once, and fails without changing the file if it's run again. A program that only packs and unpacks words just calls `Layout.load`.
 
+At each release, keep a copy of events.json as released.json. Before the next one, **check that your layout continues it:**
+
+```stet
+import io
+import local/oneword { Layout }
+
+fn main() {
+  released = Layout.load(io.read("released.json"))
+  current = Layout.load(io.read("events.json"))
+  current.check_continues(released)
+  Console.print("events.json continues released.json")
+}
+```
+
+If events.json was edited, or was extended from an old copy, this exits with 1 and a reason such as `scroll is replaced by zoom`.
+
+The check knows only the two layouts that it's given. It can't tell whether released.json is really your last release's, or was edited too. Nor does it protect words that were stored with some other layout, such as one from a branch or from between two releases, unless you check against that one as well.
+
 | Call | What it does |
 |-|-|
 | `Layout.new(word_bits, variants)` | Makes a first layout. |
@@ -59,6 +77,7 @@ Each of those is run once, and fails without changing the file if it's run again
 | `room()` | Returns a `Room`, with `free_words`, `widest_payload()` and `variants_of(payload_bits)`. |
 | `encodings()` | Lists each variant's `tag()` and `tag_bits`, and its fields' `slots`, each with a `shift` and a `mask`. |
 | `save()`, `Layout.load(text)` | Write and read the layout as JSON. The package touches no files itself. |
+| `check_continues(earlier)` | Fails with a `ContinuityError` unless some run of extensions, or none, could have made this layout from the earlier one. It changes neither. |
 
 A variant's tag takes the highest bits, and is as long as its fields allow. The fields follow in order, down to bit 0. So a variant with n bits of fields uses 2^n of the word's values, and any variants fit if those add up to no more than the word has. It makes no difference what order they come in, or how many extensions it takes.
 
@@ -66,7 +85,17 @@ A width has a ranged type, so if one comes from input, check it with `Bits.of(n)
 
 A retired variant can't be packed, but its words still unpack. It keeps its tag and its name for good, so retiring frees no room, and to change a variant's fields you add one with a new name.
 
-Don't edit a saved layout. `load` refuses one whose tags, positions and room disagree, as after a bad merge, but it can't notice an edit that keeps them consistent, such as swapping two names or changing `is_retired`. If it refuses a file, restore a good copy: correcting `free_words` by hand can give a deleted variant's tag out again. Nor can `load` tell that a file is out of date, so always extend the latest one.
+Don't edit a saved layout, and always extend the latest one. `load` refuses a file whose tags, positions and room disagree, as after a bad merge, and then you should restore a good copy. But it can't tell that a file is out of date, or notice an edit that keeps it consistent, such as swapping two names or changing `is_retired`. That's what `check_continues` is for.
+
+The check allows new variants and new retirements. If it fails, it gives one reason, and a different width comes first. Otherwise it takes the earlier layout's variant with the lowest id that has something wrong, and gives the first of the other four that applies:
+
+| `ContinuityError` | What's wrong |
+|-|-|
+| `:different_width(earlier_bits, later_bits)` | The word isn't as wide as it was. |
+| `:missing(variant)` | The later layout has no variant with that id. |
+| `:replaced(variant, replacement)` | That id has another name. |
+| `:different_fields(variant)` | Its fields differ in their names, order or widths. |
+| `:no_longer_retired(variant)` | It was retired, and now isn't. |
 
 ## What's proved
 These hold for every word width, list of variants, word and text. The claims are in oneword.stet and proved.stet, and on the types in catalog.stet, encoding.stet and slot.stet.
@@ -101,7 +130,7 @@ From one release of your program to the next:
 - That files from an earlier version of this package still load, and that the JSON keeps its member names and its spacing. The tests pin saved layouts of 8, 32 and 64 bits, and the meaning of some of their words.
 - Which error a refusal gives, and the text of each error and of a `Room`.
 - That a file with one wrong byte is refused, or else differs only in a name. One file is tried, with ten wrong bytes at each position.
-- That the two programs above don't replace a saved layout, or lose an extension when two run at once.
+- That the first two programs above don't replace a saved layout, or lose an extension when two run at once, and that the third fails with the reason.
 - That 16,384 variants take at most 50 times as long to add and retire in small calls as in one.
 
 The tests also compare the package with a plain model, which chooses its own tags and reads words as strings of digits.

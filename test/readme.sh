@@ -1,6 +1,6 @@
 #!/bin/sh
-# Builds the two programs in README.md as a user would, and checks that a copy of them can't lose a
-# saved layout.
+# Builds the programs in README.md as a user would. Checks that a copy of the first two can't lose a
+# saved layout, and that the third catches one that doesn't continue the last release's.
 set -eu
 
 package=$PWD
@@ -37,6 +37,7 @@ user_stet add "$package" local/oneword
 example 1 | build create
 example 2 | build add_scroll
 example 2 | sed 's/"scroll"/"zoom"/' | build add_zoom
+example 3 | build check
 
 [ "$(./create)" = "8141 is key [1, 65]" ] || report "the first program printed something else"
 [ "$(./add_scroll)" = "24575 of 65536 words free, for a payload of up to 14 bits" ] ||
@@ -65,5 +66,24 @@ for round in $(seq 20); do
     break
   fi
 done
+
+rm events.json
+./create > /dev/null
+if ./check > /dev/null 2>&1; then report "the check passed with no released layout"; fi
+
+cp events.json first.json
+cp events.json released.json
+./add_scroll > /dev/null
+[ "$(./check)" = "events.json continues released.json" ] || report "an extension didn't pass the check"
+
+# Release scroll, and then add zoom to a copy from before it.
+cp events.json released.json
+cp first.json events.json
+./add_zoom > /dev/null
+code=0
+./check > check.out 2> check.err || code=$?
+if [ $code != 1 ] || [ -s check.out ] || ! grep -q 'scroll is replaced by zoom' check.err; then
+  report "the check didn't fail with its reason after an old copy was extended"
+fi
 
 exit $status
