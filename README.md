@@ -132,10 +132,11 @@ From one release of your program to the next:
 - That a file with one wrong byte is refused, or else differs only in a name. One file is tried, with ten wrong bytes at each position.
 - That the first two programs above don't replace a saved layout, or lose an extension when two run at once, and that the third fails with the reason.
 - That 16,384 variants take at most 50 times as long to add and retire in small calls as in one.
+- That `check_continues` takes less time than loading its two layouts, with up to 65,536 variants or fields.
 
 The tests also compare the package with a plain model, which chooses its own tags and reads words as strings of digits.
 
 ## Speed
-bench/main.stet times the calls. With up to 256 variants of three fields, `pack_id` takes about 5 ns, `pack` 25 ns, and `unpack` with three field reads 10 to 25 ns. `unpack` is a binary search, and takes about 250 ns with a million variants, which take about a second to lay out and three to load.
+bench/main.stet times the calls. With up to 256 variants of three fields, `pack_id` takes about 5 ns, `pack` 25 ns, and `unpack` with three field reads 10 to 25 ns. `unpack` is a binary search, and takes about 250 ns with a million variants, which take about a second to lay out and three to load. `check_continues` reads each earlier variant once, and takes about 60 ms for that million.
 
 Adding 65,536 variants one call at a time takes 25 to 350 ms. Each moves the index entries of the variants whose tags are higher, so in the worst order that time still grows with the square of their number. Add more than that in one call.

@@ -31,10 +31,14 @@ fn time_layout(variant_count: Size) {
   extended = Clock.monotonic()
   text = layout.save()
   saved = Clock.monotonic()
-  layout = Layout.load(text)
+  loaded_layout = Layout.load(text)
+  loaded = Clock.monotonic()
+  loaded_layout.check_continues(layout)
+  checked = Clock.monotonic()
+  layout = loaded_layout
   Console.print("{variant_count} variants")
   Console.print("  new {made - start}, extend {extended - made}")
-  Console.print("  save {saved - extended}, load {Clock.monotonic() - saved}")
+  Console.print("  save {saved - extended}, load {loaded - saved}, check {checked - loaded}")
 
   ids = List.filled_by(call_count, _ => 1 + rng.below(variant_count - 1))
   words = ids.map(id => layout.pack_id(id, [1, 2, 3]))

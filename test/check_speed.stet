@@ -1,0 +1,29 @@
+// Checks that `check_continues` takes less time than loading the two layouts. It compares two
+// times, so that the machine's speed doesn't matter.
+
+import oneword { Field, Layout, Variant }
+
+fn is_check_quicker(later_text: Str, earlier_text: Str) -> Bool {
+  start = Clock.monotonic()
+  later = Layout.load(later_text)
+  earlier = Layout.load(earlier_text)
+  loaded = Clock.monotonic()
+  later.check_continues(earlier)
+  Clock.monotonic() - loaded < loaded - start
+}
+
+fn main() {
+  for (variant_count, field_count) in [(100, 3), (65_536, 3), (3, 65_536)] {
+    fields = List.filled_by(field_count, at => Field("field {at}", if at < 3 { 8 } else { 0 }))
+    variants = List.filled_by(variant_count, id => Variant("variant {id}", fields))
+    var layout = Layout.new(64, variants)
+    earlier = layout.save()
+    _ = layout.extend(add: [Variant("added")], retire: variants.map(variant => variant.name))
+    later = layout.save()
+
+    // Other work on the machine can hold up one try, but slow code fails them all.
+    if not [1, 2, 3].any(_ => is_check_quicker(later, earlier)) {
+      panic("the check is slow with {variant_count} variants of {field_count} fields")
+    }
+  }
+}
