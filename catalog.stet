@@ -186,19 +186,23 @@ pub proof fn variants_fix_the_layout(a: Catalog, b: Catalog, variants: [Variant]
 
   claim a.reads_like(b)
 
-  first_encodings_agree(a, b, variants, variants.size)
+  prove every id, variant in variants { a.encodings[id].slots == b.encodings[id].slots } by {
+    fields_fix_the_slots(a.encodings[id], b.encodings[id], variant)
+  }
+
+  fields_fix_the_tags(a, b, variants.size)
 }
 
-proof fn first_encodings_agree(a: Catalog, b: Catalog, variants: [Variant], count: Int) {
-  require a.word_bits == b.word_bits, a.lists(variants), b.lists(variants)
-  require 0 <= count <= variants.size
+// If the first `count` variants have the same fields, they have the same tags, whatever follows.
+pub proof fn fields_fix_the_tags(a: Catalog, b: Catalog, count: Int) {
+  require a.word_bits == b.word_bits, 0 <= count <= a.encodings.size, count <= b.encodings.size
+  require every id in 0..count { a.encodings[id].slots == b.encodings[id].slots }
 
-  claim every id in 0..count { a.encodings[id].reads_like(b.encodings[id]) }
+  claim every id in 0..count { a.encodings[id].block == b.encodings[id].block }
 
   if count > 0 {
     id = count - 1
-    first_encodings_agree(a, b, variants, id)
-    fields_fix_the_slots(a.encodings[id], b.encodings[id], variants[id])
+    fields_fix_the_tags(a, b, id)
 
     // Each one's block was free in the other, so neither can be the lower.
     prove is_unused(a.encodings[id].block, b.encodings, id)

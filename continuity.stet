@@ -1,6 +1,6 @@
 // Whether some run of extensions could have made one layout from another.
 
-import ./catalog { Catalog }
+import ./catalog { Catalog, fields_fix_the_tags }
 
 // Each `variant` is a name in the earlier layout.
 pub type ContinuityError =
@@ -24,15 +24,35 @@ ContinuityError is Shown {
 }
 
 pub fn check(later: Catalog, earlier: Catalog) fails ContinuityError {
+  claim succeeds == continues(later, earlier)
+
   if later.word_bits != earlier.word_bits {
     fail :different_width(earlier.word_bits, later.word_bits)
   }
 
   // Tags aren't compared. A variant's tag can only differ if its fields do, or an earlier one's.
   for id, before in earlier.encodings {
+    invariant id <= later.encodings.size
+    invariant every i in 0..id {
+      later.encodings[i].name == earlier.encodings[i].name
+        and later.encodings[i].slots == earlier.encodings[i].slots
+        and (if earlier.encodings[i].is_retired { later.encodings[i].is_retired })
+    }
+
     after = later.encodings.get(id) else fail :missing(before.name)
     if after.name != before.name { fail :replaced(before.name, after.name) }
     if after.slots != before.slots { fail :different_fields(before.name) }
     if before.is_retired and not after.is_retired { fail :no_longer_retired(before.name) }
   }
+
+  proof fields_fix_the_tags(later, earlier, earlier.encodings.size)
+}
+
+pub spec fn continues(later: Catalog, earlier: Catalog) -> Bool {
+  later.word_bits == earlier.word_bits
+    and later.encodings.size >= earlier.encodings.size
+    and every id, before in earlier.encodings {
+      later.encodings[id].reads_like(before)
+        and (if before.is_retired { later.encodings[id].is_retired })
+    }
 }

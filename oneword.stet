@@ -140,6 +140,10 @@ pub fn Layout.extend(edit self, add: [Variant] = [], retire: [Text] = []) -> Roo
 // Fails unless some run of extensions, or none, could have made this layout from the earlier one.
 // A different word width is reported first, and otherwise the lowest id that has something wrong.
 pub fn Layout.check_continues(self, earlier: Layout) fails ContinuityError {
+  claim never panics
+  claim terminates
+  claim succeeds == @continues(earlier)
+
   continuity.check(@catalog, earlier.catalog)
 }
 
@@ -213,6 +217,12 @@ pub spec fn Layout.is_described_by(self, text: [u8]) -> Bool { saving.describes(
 // Whether the two have the same width, room and variants, with the same ids, tags and fields, and
 // the same ones retired.
 pub spec fn Layout.is_same_as(self, other: Layout) -> Bool { @catalog.is_same_as(other.catalog) }
+
+// Whether the word is as wide, each earlier variant has the same id, name, tag and fields, and each
+// that was retired still is.
+pub spec fn Layout.continues(self, earlier: Layout) -> Bool {
+  continuity.continues(@catalog, earlier.catalog)
+}
 
 // Returns the variant's name.
 pub fn Value.name(self) -> Str { @encoding.name }

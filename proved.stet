@@ -63,6 +63,7 @@ fn take_step(edit layout: Layout, step: Step) fails LoadError {
   spec before = (old layout).encodings()
 
   claim succeeds and layout.encodings().size >= before.size
+  claim layout.word_bits() == (old layout).word_bits()
   claim every id, each in before {
     layout.encodings()[id].reads_like(each)
       and (layout.encodings()[id].is_retired or not each.is_retired)
@@ -118,4 +119,58 @@ pub fn retired_words_never_return(
 
   packed = layout.pack_id(id, values) catch _ { return true }
   packed != word
+}
+
+// If the check passes, a word of the earlier layout means the same in the later one.
+pub fn checked_words_keep_their_meaning(later: Layout, earlier: Layout, word: u64) -> Bool {
+  claim result
+
+  later.check_continues(earlier) catch _ { return true }
+  meant = earlier.unpack(word) else return true
+  later.unpack(word) is some(value)
+    and value.id == meant.id
+    and value.name() == meant.name()
+    and value.encoding.slots == meant.encoding.slots
+    and value.fields() == meant.fields()
+}
+
+// If the check passes, no word of a variant that was retired is packed again, by any variant, in
+// the later layout or in any that's made from it.
+pub fn checked_retired_words_never_return(
+  take later: Layout,
+  earlier: Layout,
+  word: u64,
+  steps: [Step],
+  id: Id,
+  values: [u64],
+) -> Bool {
+  claim result
+
+  later.check_continues(earlier) catch _ { return true }
+  meant = earlier.unpack(word) else return true
+  if not meant.is_retired() { return true }
+
+  for step in steps {
+    invariant later.encodings()[meant.id].owns(word) and later.encodings()[meant.id].is_retired
+
+    take_step(edit later, step) catch _ { return false }
+  }
+
+  packed = later.pack_id(id, values) catch _ { return true }
+  packed != word
+}
+
+// Any run of extensions and releases passes the check.
+pub fn extensions_pass_the_check(earlier: Layout, steps: [Step]) -> Bool {
+  claim result
+
+  var later = copy earlier
+  for step in steps {
+    invariant later.continues(earlier)
+
+    take_step(edit later, step) catch _ { return false }
+  }
+
+  later.check_continues(earlier) catch _ { return false }
+  true
 }
