@@ -32,7 +32,7 @@ pub type ContinuityError = continuity.ContinuityError
 // A variant's position in the order that they were added, counting from 0. It never changes.
 pub type Id = Int
 
-pub type Layout { catalog: Catalog, index: Index }
+pub type Layout { internal readonly catalog: Catalog, index: Index }
   claim @index.covers(@catalog.encodings)
 
 // An unpacked word. It borrows its layout, and reads a field from the word when it's asked for one.

@@ -1,7 +1,8 @@
 // Laws about several calls. This file is only here for its proofs, and users can't import it.
 
+import ./catalog { listed_variants_fit, variants_fix_the_layout }
 import ./encoding { fields_fix_the_word }
-import ./oneword { Id, Layout, LoadError, Variant }
+import ./oneword { Field, Id, Layout, LoadError, Variant }
 
 // What's packed unpacks as the same variant, with the same values.
 pub fn unpack_undoes_pack(layout: Layout, id: Id, values: [u64]) -> Bool {
@@ -173,4 +174,28 @@ pub fn extensions_pass_the_check(earlier: Layout, steps: [Step]) -> Bool {
 
   later.check_continues(earlier) catch _ { return false }
   true
+}
+
+// Nothing else passes. If the check does, two extensions turn the earlier layout into the later.
+pub fn only_extensions_pass_the_check(later: Layout, take earlier: Layout) -> Bool {
+  claim result
+
+  later.check_continues(earlier) catch _ { return true }
+  variants = later.encodings()
+    .map(each => Variant(each.name, each.slots.map(slot => Field(slot.name, slot.bits))))
+  first_new = earlier.encodings().size
+  prove later.catalog.lists(variants)
+  prove earlier.catalog.lists(variants[..first_new])
+  proof listed_variants_fit(later.catalog, variants)
+  prove every id in 0..first_new {
+    earlier.encodings()[id].payload_bits() == variants[id].fields.sum(field => field.bits)
+  }
+
+  _ = earlier.extend(add: variants[first_new..]) catch _ { return false }
+  retired = later.encodings().filter(each => each.is_retired).map(each => each.name)
+  _ = earlier.extend(retire: retired) catch _ { return false }
+  proof variants_fix_the_layout(earlier.catalog, later.catalog, variants)
+  earlier.word_bits() == later.word_bits()
+    and earlier.encodings() == later.encodings()
+    and earlier.room() == later.room()
 }
