@@ -118,7 +118,12 @@ From one release of your program to the next:
 - If any text loads, even a damaged one, the layout is just what that text says, and all of these proofs hold for it.
 - After any run of extensions, saves and loads, an old word unpacks as the same variant with the same values, and no word of a retired variant is ever packed again, by any variant.
 
-`Layout.new`, `extend`, `save`, `load`, `pack`, `pack_id` and `unpack` always end, and never panic. `unpack` allocates nothing.
+The check:
+- `check_continues` passes exactly when the word is as wide, each earlier variant has the same id, name, tag and fields, and each that was retired still is.
+- If it passes, every word that the earlier layout unpacks has the same variant and values in the later one. No word of a variant that was retired is packed again, by the later layout or any that's made from it.
+- A layout that was made from another by any run of extensions, saves and loads always passes. And if a layout passes, extensions could have made it from the earlier one.
+
+`Layout.new`, `extend`, `save`, `load`, `check_continues`, `pack`, `pack_id` and `unpack` always end, and never panic. `unpack` allocates nothing.
 
 ### Where the proofs stop
 - They cover a text that this version of the package saved, and that reaches `load` unchanged. Storing it is up to you.
@@ -128,7 +133,7 @@ From one release of your program to the next:
 
 ## What's only tested
 - That files from an earlier version of this package still load, and that the JSON keeps its member names and its spacing. The tests pin saved layouts of 8, 32 and 64 bits, and the meaning of some of their words.
-- Which error a refusal gives, and the text of each error and of a `Room`.
+- Which error a refusal gives, including which reason and variant a failed check names, and the text of each error and of a `Room`.
 - That a file with one wrong byte is refused, or else differs only in a name. One file is tried, with ten wrong bytes at each position.
 - That the first two programs above don't replace a saved layout, or lose an extension when two run at once, and that the third fails with the reason.
 - That 16,384 variants take at most 50 times as long to add and retire in small calls as in one.
