@@ -206,7 +206,7 @@ pub proof fn fields_fix_the_tags(a: Catalog, b: Catalog, count: Int) {
 
     // Each one's block was free in the other, so neither can be the lower.
     prove is_unused(a.encodings[id].block, b.encodings, id)
-    prove is_unused(b.encodings[id].block, a.encodings, id)
+      and is_unused(b.encodings[id].block, a.encodings, id)
   }
 }
 

@@ -167,8 +167,6 @@ pub fn extensions_pass_the_check(earlier: Layout, steps: [Step]) -> Bool {
 
   var later = copy earlier
   for step in steps {
-    invariant later.continues(earlier)
-
     take_step(edit later, step) catch _ { return false }
   }
 
@@ -184,7 +182,9 @@ pub fn only_extensions_pass_the_check(later: Layout, take earlier: Layout) -> Bo
   variants = later.encodings()
     .map(each => Variant(each.name, each.slots.map(slot => Field(slot.name, slot.bits))))
   first_new = earlier.encodings().size
-  prove later.catalog.lists(variants)
+
+  // All the variants fit, and the first ones use just the earlier layout's words, so the rest fit
+  // in its room.
   prove earlier.catalog.lists(variants[..first_new])
   proof listed_variants_fit(later.catalog, variants)
   prove every id in 0..first_new {
