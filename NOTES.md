@@ -11,7 +11,7 @@ None.
 5. A retired tag is never given out again.
 6. The room that's reported is the room that I can really use.
 7. A saved layout loads as the same layout, in this release and in every later one.
-8. If the check says that a layout continues an earlier one, every word that the earlier one unpacks means the same in the later one, and no word of a variant that was retired can be packed again.
+8. If `check_continues` says that a layout continues an earlier one, every word that the earlier one unpacks means the same in the later one, and no word of a variant that was retired can be packed again.
 9. A layout that I made from another by any run of extensions, saves and loads passes that check.
 
 ## Other rules
@@ -23,6 +23,4 @@ None.
 - A word with bits set above the layout's width isn't unpacked.
 - A saved layout with a member that this release doesn't know is refused.
 - A saved layout has no checksum, so an edit that leaves it consistent still loads. Only the check against an earlier layout catches it.
-- A layout continues an earlier one exactly when some run of extensions, or none, could have made it from that one.
-- The check gives one reason. A different word width comes first. Otherwise it's about the earlier variant with the lowest id that has something wrong, and is the first that applies of: missing, replaced, different fields, no longer retired.
 - When `load` refuses a file's room, its text says to restore a good copy, and has no number in it, since even the wrong one could contain the right one. The `wrong_room` case still holds both numbers.
