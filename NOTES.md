@@ -7,12 +7,14 @@ None.
 1. No word is read as two variants.
 2. What I pack is what I unpack. A value that doesn't fit its field is refused, and never cut short.
 3. If my variants' bit patterns can fit in the word at all, I get a layout.
-4. Extending a layout never changes what an old word means, and a refused extension changes nothing.
-5. A retired tag is never given out again.
+4. Extending a layout or following a list never changes what an old word means: it unpacks with its old name, version, fields and values. A refused call changes nothing.
+5. No tag is given out twice, even if it's a retired variant's or an older version's.
 6. The room that's reported is the room that I can really use.
 7. A saved layout loads as the same layout, in this release and in every later one.
 8. If `check_continues` says that a layout continues an earlier one, every word that the earlier one unpacks means the same in the later one, and no word of a variant that was retired can be packed again.
-9. A layout that I made from another by any run of extensions, saves and loads passes that check.
+9. A layout that I made from another by any run of extensions, followed lists, saves and loads passes that check, and no other layout does.
+10. Bringing a word up to date never loses or changes a value. It gives a word of the newest version with the same value in each field that the two share, or it refuses.
+11. After a list is followed, the variants in use are exactly those listed, with the listed fields, and following it again changes nothing.
 
 ## Other rules
 - Variants get their tags in the order that they're listed, each the lowest tag of its length that's still free. Loading repeats that, so changing how tags are chosen would break rule 7.
@@ -20,6 +22,11 @@ None.
 - A field may have no bits, and then only holds 0. A layout may have no variants.
 - A name can be any text, and names are compared byte for byte.
 - Retiring a variant that's already retired does nothing. A variant can't be added and retired in one call.
+- A list with several faults is refused for its first variant with a repeated name, a retired name or a repeated field, in that order. What doesn't fit comes after those.
+- Packing by an older version's id is refused as `retired`, with the variant's name, even if the variant is in use.
+- When a retired variant has gained a version, the check finds that at the variant's newest id in the earlier layout. It does so even if the variant has been retired again.
+- A saved variant has a `version` member from version 2 on. A name that's repeated without one is refused as taken.
+- A file is refused if its versions don't count up from 1, or if a version has the same fields as the one before it, since no list could have made that.
 - A word with bits set above the layout's width isn't unpacked.
 - A saved layout with a member that this release doesn't know is refused.
 - A saved layout has no checksum, so an edit that leaves it consistent still loads. Only the check against an earlier layout catches it.
