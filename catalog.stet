@@ -1,4 +1,4 @@
-// Every variant that has been given a tag, and the words that are still free.
+// Every version of a variant that has been given a tag, and the words that are still free.
 
 import ./block { Block }
 import ./encoding { Encoding, fields_fix_the_slots }
@@ -36,7 +36,11 @@ pub type Catalog {
       }
     }
   }
-  claim every id, encoding in @encodings { @ids.get(encoding.name) == id }
+  // A name means its newest version, and the older ones are retired.
+  claim every id, encoding in @encodings {
+    @ids.get(encoding.name) is some(newest)
+      and (id == newest or (id < newest and encoding.is_retired))
+  }
   claim every name, id in @ids { id < @encodings.size and @encodings[id].name == name }
 
 pub type LayoutError =
@@ -45,6 +49,7 @@ pub type LayoutError =
   | too_wide(variant: Text, payload_bits: Int, word_bits: Int)
   | no_room(needed_words: i128, free_words: i128)
   | unknown_name(variant: Text)
+  | retired(variant: Text)
 
 LayoutError is Shown {
   fn text(self) -> Text {
@@ -55,6 +60,7 @@ LayoutError is Shown {
         "the fields of {variant} take {payload_bits} bits, but a word has {word_bits}"
       :no_room(needed, free) => "too few words are free: the variants need {needed}, of {free} left"
       :unknown_name(variant) => "there's no variant named {variant} to retire"
+      :retired(variant) => "{variant} is listed, but it's retired for good"
     }
   }
 }
@@ -82,7 +88,14 @@ pub fn Catalog.add_all(edit self, variants: [Variant]) fails LayoutError {
   }
 
   @check_names(variants)
-  @check_room(variants)
+  _ = @free_words_after(variants)
+  @add_versions(variants)
+}
+
+// Makes each of the variants the newest version of its name.
+pub fn Catalog.add_versions(edit self, variants: [Variant]) {
+  spec before = old @encodings
+
   for at, variant in variants {
     invariant @word_bits == old @word_bits and @encodings.size == before.size + at
     invariant every id, encoding in before { @encodings[id] == encoding }
@@ -90,7 +103,27 @@ pub fn Catalog.add_all(edit self, variants: [Variant]) fails LayoutError {
     invariant every id in before.size..@encodings.size { not @encodings[id].is_retired }
     invariant @space.free_words == old @space.free_words - pattern_count(variants[..at])
 
-    @add(variant)
+    @add_version(variant)
+  }
+}
+
+pub fn Catalog.newest(self, name: Str) -> read Encoding? { @encodings[try @ids.get(name)] }
+
+// Returns whether the newest version of the variant's name has just its fields.
+pub fn Catalog.has_as_newest(self, variant: Variant) -> Bool {
+  @newest(variant.name) is some(newest) and newest.has_fields(variant.fields)
+}
+
+pub fn Catalog.retire_all(edit self, names: [Text]) {
+  spec before = old @encodings
+
+  for at, name in names {
+    invariant every id, each in @encodings {
+      each.reads_like(before[id])
+        and each.is_retired == (before[id].is_retired or names[..at].has(each.name))
+    }
+
+    @retire(name)
   }
 }
 
@@ -124,8 +157,10 @@ fn Catalog.check_names(self, variants: [Variant]) fails LayoutError {
   }
 }
 
-fn Catalog.check_room(self, variants: [Variant]) fails LayoutError {
+// Returns how many words would be left if the variants were given tags.
+pub fn Catalog.free_words_after(self, variants: [Variant]) -> i128 fails LayoutError {
   claim succeeds == (pattern_count(variants) <= @space.free_words)
+  claim if succeeds { result == @space.free_words - pattern_count(variants) }
 
   var needed: i128 = 0
   for at, variant in variants {
@@ -137,10 +172,12 @@ fn Catalog.check_room(self, variants: [Variant]) fails LayoutError {
   }
 
   if needed > @space.free_words { fail :no_room(needed, @space.free_words) }
+  @space.free_words - needed
 }
 
-fn Catalog.add(edit self, variant: Variant) {
-  proved require not @ids.has(variant.name) and variant.has_distinct_fields()
+// Gives the variant a tag, and retires any older version of it.
+pub fn Catalog.add_version(edit self, variant: Variant) {
+  proved require not @has_as_newest(variant) and variant.has_distinct_fields()
   proved require 1 << variant.payload_bits() <= @space.free_words
 
   claim @word_bits == old @word_bits and @encodings.size == old @encodings.size + 1
@@ -149,9 +186,12 @@ fn Catalog.add(edit self, variant: Variant) {
   claim not @encodings[old @encodings.size].is_retired
   claim @space.free_words == old @space.free_words - (1 << variant.payload_bits())
 
+  version = (@newest(variant.name)?.version else 0) + 1
+  if version > 1 { @retire(variant.name) }
+
   block = @space.allocate(variant.payload_bits()) else panic("the room was checked")
   @ids[variant.name] = @encodings.size
-  @encodings.push(Encoding.new(variant, block, @word_bits))
+  @encodings.push(Encoding.new(variant, version, block, @word_bits))
 }
 
 // Whether none of the first `count` variants has a word in the block.

@@ -1,12 +1,13 @@
-// One variant's tag and fields. The tag takes the highest bits of the word, and the fields follow
-// in the order that they were listed, so the last one ends at bit 0.
+// The tag and fields of one version of a variant. The tag takes the highest bits of the word, and
+// the fields follow in the order that they were listed, so the last one ends at bit 0.
 
 import ./block { Bits, Block, low_mask }
 import ./slot { Slot, mask_is_low, masks_are_disjoint }
-import ./variant { Variant }
+import ./variant { Field, Variant }
 
 pub type Encoding {
   pub readonly name: Text,
+  pub readonly version: Int,
   pub readonly slots: List<Slot>,
   pub readonly tag_bits: Bits,
   pub readonly is_retired: Bool = false,
@@ -47,12 +48,17 @@ PackError is Shown {
   }
 }
 
-internal fn Encoding.new(variant: Variant, block: Block, word_bits: Bits) -> Encoding {
+internal fn Encoding.new(
+  variant: Variant,
+  version: Int,
+  block: Block,
+  word_bits: Bits,
+) -> Encoding {
   proved require block.bits == variant.payload_bits() and block.bits <= word_bits
   proved require variant.has_distinct_fields() and block.last < 1 << word_bits
 
   claim result.encodes(variant) and result.block == block and not result.is_retired
-  claim result.tag_bits + block.bits == word_bits
+  claim result.tag_bits + block.bits == word_bits and result.version == version
 
   var slots = List<Slot>(), bits_below: Int = block.bits
   for at, field in variant.fields {
@@ -66,10 +72,17 @@ internal fn Encoding.new(variant: Variant, block: Block, word_bits: Bits) -> Enc
     slots.push(Slot.new(field, bits_below))
   }
 
-  Encoding { name: variant.name, slots, tag_bits: word_bits - block.bits, block }
+  Encoding { name: variant.name, version, slots, tag_bits: word_bits - block.bits, block }
 }
 
 internal fn Encoding.retire(edit self) { @is_retired = true }
+
+// Returns whether the fields have the same names, order and widths as these.
+internal fn Encoding.has_fields(self, fields: [Field]) -> Bool {
+  @slots.size == fields.size and every at, slot in @slots {
+    slot.name == fields[at].name and slot.bits == fields[at].bits
+  }
+}
 
 pub fn Encoding.payload_bits(self) -> Bits {
   claim result == width_of(@slots)
@@ -167,9 +180,10 @@ pub spec fn Encoding.encodes(self, variant: Variant) -> Bool {
   }
 }
 
-// Whether the two have the same name, tag and fields, even if only one of them is retired.
+// Whether the two have the same name, version, tag and fields, even if only one is retired.
 pub spec fn Encoding.reads_like(self, other: Encoding) -> Bool {
   @name == other.name
+    and @version == other.version
     and @slots == other.slots
     and @tag_bits == other.tag_bits
     and @block == other.block

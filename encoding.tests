@@ -1,5 +1,4 @@
 import ./space { Space }
-import ./variant { Field }
 
 // Encodes a variant in the second block of its size, so that its tag ends in a 1.
 fn second_encoding(word_bits: Bits, variant: Variant) -> Encoding {
@@ -8,7 +7,7 @@ fn second_encoding(word_bits: Bits, variant: Variant) -> Encoding {
   var space = Space.new(word_bits)
   _ = space.allocate(variant.payload_bits())
   block = space.allocate(variant.payload_bits()) else panic("the word has room for two")
-  Encoding.new(variant, block, word_bits)
+  Encoding.new(variant, 1, block, word_bits)
 }
 
 fn click() -> Encoding {
@@ -34,7 +33,7 @@ test "each field needs one value" {
 
 test "a field can fill the word, beside fields with no bits" {
   variant = Variant("raw", [Field("above", 0), Field("all", 64), Field("below", 0)])
-  raw = Encoding.new(variant, Block.whole(64), 64)
+  raw = Encoding.new(variant, 1, Block.whole(64), 64)
   expect raw.tag() == 0 and raw.tag_digits() == ""
   expect raw.pack([0, u64.max_value(), 0]) == u64.max_value()
   expect raw.slots.map(slot => slot.read_from(u64.max_value())) == [0, u64.max_value(), 0]

@@ -11,6 +11,7 @@ import ./block
 import ./catalog { Catalog, are_new }
 import ./continuity
 import ./encoding
+import ./following
 import ./index { Index }
 import ./room
 import ./saving
@@ -24,12 +25,13 @@ pub type Variant = variant.Variant
 pub type Encoding = encoding.Encoding
 pub type Slot = slot.Slot
 pub type Room = room.Room
+pub type Changes = following.Changes
 pub type LayoutError = catalog.LayoutError
 pub type PackError = encoding.PackError
 pub type LoadError = saving.LoadError
 pub type ContinuityError = continuity.ContinuityError
 
-// A variant's position in the order that they were added, counting from 0. It never changes.
+// A version's position among all that the layout was given, counting from 0. It never changes.
 pub type Id = Int
 
 pub type Layout { internal readonly catalog: Catalog, index: Index }
@@ -124,17 +126,23 @@ pub fn Layout.extend(edit self, add: [Variant] = [], retire: [Text] = []) -> Roo
   first_new = @catalog.encodings.size
   @catalog.add_all(add)
   @index.extend(@catalog.encodings, first_new)
-  spec added = @catalog
-  for at, name in retire {
-    invariant every id, each in @catalog.encodings {
-      each.reads_like(added.encodings[id])
-        and each.is_retired == (added.encodings[id].is_retired or retire[..at].has(each.name))
-    }
-
-    @catalog.retire(name)
-  }
-
+  @catalog.retire_all(retire)
   @room()
+}
+
+// Changes the layout to match the whole list. A new name is added, a variant whose fields differ
+// gets a new version, and one that isn't listed is retired for good. If it fails, the layout is as
+// it was.
+pub fn Layout.follow(edit self, variants: [Variant]) -> Changes fails LayoutError {
+  first_new = @catalog.encodings.size
+  changes = following.follow(edit @catalog, variants)
+  @index.extend(@catalog.encodings, first_new)
+  changes
+}
+
+// Returns or fails as `follow` would, without changing the layout.
+pub fn Layout.preview(self, variants: [Variant]) -> Changes fails LayoutError {
+  following.preview(@catalog, variants)
 }
 
 // Fails unless some run of extensions, or none, could have made this layout from the earlier one.
@@ -156,9 +164,10 @@ pub fn Layout.room(self) -> Room {
 
 pub fn Layout.word_bits(self) -> WordBits { @catalog.word_bits }
 
-// Returns each variant's tag and bit positions, in the order of their ids.
+// Returns the tag and bit positions of each version of each variant, in the order of their ids.
 pub fn Layout.encodings(self) -> [Encoding] { @catalog.encodings }
 
+// Returns the id of the variant's newest version.
 pub fn Layout.id_of(self, name: Str) -> Id? {
   claim if result is some(id) {
     0 <= id < @encodings().size and @encodings()[id].name == name
@@ -169,7 +178,14 @@ pub fn Layout.id_of(self, name: Str) -> Id? {
   try @catalog.ids.get(name)
 }
 
-// Packs a value for each of the variant's fields, in the order that they were listed.
+// Returns whether there's a variant of this name whose newest version isn't retired.
+pub fn Layout.is_in_use(self, name: Str) -> Bool {
+  claim result == any each in @encodings() { each.name == name and not each.is_retired }
+
+  @catalog.newest(name) is some(newest) and not newest.is_retired
+}
+
+// Packs a value for each field of the variant's newest version, in the order that they were listed.
 pub fn Layout.pack(self, name: Str, values: [u64]) -> u64 fails PackError {
   claim never panics
   claim terminates
@@ -227,6 +243,10 @@ pub spec fn Layout.continues(self, earlier: Layout) -> Bool {
 // Returns the variant's name.
 pub fn Value.name(self) -> Str { @encoding.name }
 
+// Returns which version of its variant the word has, counting from 1.
+pub fn Value.version(self) -> Int { @encoding.version }
+
+// An older version counts as retired. For the variant itself, ask `Layout.is_in_use`.
 pub fn Value.is_retired(self) -> Bool { @encoding.is_retired }
 
 // Returns the field at a position in the variant's list of fields.

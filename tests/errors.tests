@@ -2,7 +2,7 @@
 // and numbers in it are checked too.
 
 import oneword { Field, Layout, Variant }
-import ./samples { events, sized }
+import ./samples { events, sized, widened }
 
 fn extend_refusal(add: [Variant] = [], retire: [Text] = []) -> Text {
   var layout = events()
@@ -18,6 +18,11 @@ test "a refused extension says why" {
   expect extend_refusal([sized("drag", 15)])
     == "too few words are free: the variants need 32768, of 28671 left"
   expect extend_refusal(retire: ["drag"]) == "there's no variant named drag to retire"
+}
+
+test "a list with a retired name says so" {
+  refusal = "{widened().preview([Variant("quit")])}" catch e { "{e}" }
+  expect refusal == "quit is listed, but it's retired for good"
 }
 
 fn pack_refusal(name: Str, values: [u64]) -> Text {

@@ -14,3 +14,22 @@ pub fn events() -> Layout {
 }
 
 pub fn tags(layout: Layout) -> List<Text> { layout.encodings().map(each => each.tag_digits()) }
+
+pub fn click() -> Variant { Variant("click", [Field("x", 8), Field("y", 7)]) }
+
+pub fn key(code_bits: Int) -> Variant {
+  Variant("key", [Field("modifiers", 4), Field("code", code_bits)])
+}
+
+pub fn scroll() -> Variant { Variant("scroll", [Field("lines", 12)]) }
+
+pub fn followed(take layout: Layout, variants: [Variant]) -> Layout {
+  _ = layout.follow(variants)
+  layout
+}
+
+// `events`, after key is widened, scroll is added and quit is retired.
+pub fn widened() -> Layout { followed(events(), [click(), key(10), scroll()]) }
+
+// `widened`, after key goes back to its first fields.
+pub fn narrowed() -> Layout { followed(widened(), [click(), key(8), scroll()]) }
