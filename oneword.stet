@@ -60,7 +60,8 @@ pub fn Layout.new(word_bits: WordBits, variants: [Variant]) -> Layout fails Layo
   Layout { index: Index.new(first.encodings), catalog: first }
 }
 
-// Reads what `save` returned. It's refused if its tags, bit positions and room don't agree.
+// Reads what `save` returned. It's refused if its versions, tags, bit positions and room don't
+// agree.
 pub fn Layout.load(text: [u8]) -> Layout fails LoadError {
   claim never panics
   claim terminates

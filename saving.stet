@@ -16,16 +16,28 @@ import ./variant { Field, Variant, pattern_count }
 
 // `free_words` shows if variants are missing from the end of the list, which moves no other tag.
 data SavedLayout { word_bits: WordBits, variants: List<SavedVariant>, free_words: i128 }
-data SavedVariant { name: Text, tag: Text, is_retired: Bool, fields: List<SavedField> }
+
+// A first version has no `version` member, so that releases from before versions can read a layout
+// until one of its variants is revised.
+data SavedVariant {
+  name: Text,
+  version: Int?,
+  tag: Text,
+  is_retired: Bool,
+  fields: List<SavedField>,
+}
+
 data SavedField { name: Text, bits: Bits, shift: Int }
 
 SavedLayout is Json { is_saved = true }
+SavedVariant is Json { null_is_none = false }
 
 pub type LoadError =
   | malformed(reason: Text)
   | impossible(reason: LayoutError)
   | moved(variant: Text)
   | wrong_room(saved_words: i128, free_words: i128)
+  | wrong_versions(variant: Text)
 
 LoadError is Shown {
   fn text(self) -> Text {
@@ -37,6 +49,8 @@ LoadError is Shown {
       // This gives no number, since the right one would make a file that has lost a variant load.
       :wrong_room(..) =>
         "the saved layout was edited: its room doesn't match its variants, so restore a good copy"
+      :wrong_versions(variant) =>
+        "the saved layout was edited: the versions of {variant} don't replace one another in turn"
     }
   }
 }
@@ -92,7 +106,14 @@ fn rebuild(saved: SavedLayout) -> Catalog fails LoadError {
   }
 
   var catalog = Catalog.new(saved.word_bits)
-  catalog.add_all(variants) catch e { fail :impossible(e) }
+  check_names(saved.variants, variants) catch e { fail :impossible(e) }
+  _ = catalog.free_words_after(variants) catch e { fail :impossible(e) }
+  for variant in variants {
+    // No list could have made such a version, and `check_continues` relies on there being none.
+    if catalog.has_as_newest(variant) { fail :wrong_versions(variant.name) }
+    catalog.add_version(variant)
+  }
+
   spec added = catalog
   prove every original: Catalog {
     if saved.describes(original) { added.reads_like(original) }
@@ -105,8 +126,15 @@ fn rebuild(saved: SavedLayout) -> Catalog fails LoadError {
     invariant every i in 0..id { saved.variants[i].describes(catalog.encodings[i]) }
     invariant every i in id..variants.size { not catalog.encodings[i].is_retired }
 
-    if variant.is_retired { catalog.retire(variant.name) }
-    if saved_variant(catalog.encodings[id]) != variant { fail :moved(variant.name) }
+    // An older version is retired already, and its name means the newest.
+    if variant.is_retired and not catalog.encodings[id].is_retired { catalog.retire(variant.name) }
+
+    expected = saved_variant(catalog.encodings[id])
+    if variant.version != expected.version or variant.is_retired != expected.is_retired {
+      fail :wrong_versions(variant.name)
+    }
+
+    if variant != expected { fail :moved(variant.name) }
   }
 
   free_words = catalog.space.free_words
@@ -114,11 +142,25 @@ fn rebuild(saved: SavedLayout) -> Catalog fails LoadError {
   catalog
 }
 
+// Only a later version may repeat a name, so a bad merge can't make one variant a version of
+// another.
+fn check_names(saved: [SavedVariant], variants: [Variant]) fails LayoutError {
+  proved require saved.size == variants.size
+
+  var seen = Set<Text>()
+  for id, variant in variants {
+    if saved[id].version is none and seen.has(variant.name) { fail :name_taken(variant.name) }
+    if variant.repeated_field() is some(field) { fail :repeated_field(variant.name, field) }
+    seen.add(variant.name)
+  }
+}
+
 fn saved_variant(encoding: Encoding) -> SavedVariant {
   claim result.describes(encoding)
 
   SavedVariant {
     name: encoding.name,
+    version: if encoding.version == 1 { none } else { encoding.version },
     tag: encoding.tag_digits(),
     is_retired: encoding.is_retired,
     fields: encoding.slots.map(slot => SavedField {
@@ -149,6 +191,7 @@ spec fn SavedLayout.describes(self, catalog: Catalog) -> Bool {
 
 spec fn SavedVariant.describes(self, encoding: Encoding) -> Bool {
   @name == encoding.name
+    and (if encoding.version == 1 { @version is none } else { @version == encoding.version })
     and @tag.bytes == binary_digits(encoding.tag(), encoding.tag_bits)
     and @is_retired == encoding.is_retired
     and @fields.size == encoding.slots.size

@@ -60,6 +60,12 @@ test "a refused file says why, and where" {
     == "the saved layout was edited: the tag or fields of key aren't where they belong"
 }
 
+test "a file with wrong versions names the variant" {
+  refusal = Layout.load(widened().save().replace("true", "false")).save() catch e { "{e}" }
+  expect refusal
+    == "the saved layout was edited: the versions of key don't replace one another in turn"
+}
+
 test "a file with the wrong room isn't told the number that would make it load" {
   expect load_refusal("28671", each("28670", "286710", "-28671"))
     == "the saved layout was edited: its room doesn't match its variants, so restore a good copy"

@@ -1,0 +1,76 @@
+import oneword { Field, Layout, Variant }
+import ./samples { followed, narrowed, sized, widened }
+
+// Every later release has to load this, so don't update it to match a change in the code.
+const widened_file = """
+  \{
+    "word_bits": 16,
+    "variants": [
+      \{"name": "click", "tag": "0", "is_retired": false, "fields": [
+        \{"name": "x", "bits": 8, "shift": 7},
+        \{"name": "y", "bits": 7, "shift": 0}
+      ]},
+      \{"name": "key", "tag": "1000", "is_retired": true, "fields": [
+        \{"name": "modifiers", "bits": 4, "shift": 8},
+        \{"name": "code", "bits": 8, "shift": 0}
+      ]},
+      \{"name": "quit", "tag": "1001000000000000", "is_retired": true, "fields": []},
+      \{"name": "key", "version": 2, "tag": "11", "is_retired": false, "fields": [
+        \{"name": "modifiers", "bits": 4, "shift": 10},
+        \{"name": "code", "bits": 10, "shift": 0}
+      ]},
+      \{"name": "scroll", "tag": "1010", "is_retired": false, "fields": [
+        \{"name": "lines", "bits": 12, "shift": 0}
+      ]}
+    ],
+    "free_words": "8191"
+  }
+  """
+
+fn load_edited(from: Str, to: Str) -> Layout { Layout.load(widened_file.replace(from, to)) }
+
+test "only a later version is saved with its number" {
+  expect widened().save().words().list().join("") == widened_file.words().list().join("")
+}
+
+test "an older version's words unpack after loading" {
+  layout = Layout.load(widened_file)
+  value = try layout.unpack(0x8141)
+  expect value.name() == "key" and value.version() == 1 and value.fields() == [1, 65]
+  expect layout.is_in_use("key") and layout.pack("key", [1, 900]) == 0xC784
+}
+
+test "versions are read back, whether or not their variant is in use" {
+  layout = each(widened(), narrowed(), followed(narrowed(), []))
+  loaded = Layout.load(layout.save())
+  expect loaded.encodings() == layout.encodings() and loaded.room() == layout.room()
+}
+
+test "an older version that isn't retired is refused" {
+  expect load_edited(
+    `"1000", "is_retired": true`,
+    `"1000", "is_retired": false`,
+  ) fails :wrong_versions("key")
+}
+
+test "versions that don't count up from 1 are refused" {
+  number = each(Int.min_value(), 0, 1, 3, Int.max_value())
+  expect load_edited(`"version": 2`, "\"version\": {number}") fails :wrong_versions("key")
+}
+
+test "a first version with a version member is refused" {
+  expect load_edited(`"quit",`, "\"quit\", \"version\": {each(1, 2)},") fails :wrong_versions(
+    "quit"
+  )
+  expect load_edited(`"quit",`, `"quit", "version": null,`) fails :malformed(_)
+}
+
+test "a repeated name isn't taken for a version, even if the first is retired" {
+  expect load_edited(`"version": 2,`, "") fails :impossible(:name_taken("key"))
+  expect load_edited(`"scroll"`, `"quit"`) fails :impossible(:name_taken("quit"))
+}
+
+test "a version with the same fields as the one before it is refused" {
+  layout = followed(Layout.new(8, [sized("a", 2)]), [Variant("a", [Field("other", 2)])])
+  expect Layout.load(layout.save().replace("other", "value")) fails :wrong_versions("a")
+}
