@@ -16,6 +16,7 @@ import ./index { Index }
 import ./room
 import ./saving
 import ./slot
+import ./upgrading
 import ./variant { pattern_count }
 
 pub type Bits = block.Bits
@@ -30,6 +31,7 @@ pub type LayoutError = catalog.LayoutError
 pub type PackError = encoding.PackError
 pub type LoadError = saving.LoadError
 pub type ContinuityError = continuity.ContinuityError
+pub type UpgradeError = upgrading.UpgradeError
 
 // A version's position among all that the layout was given, counting from 0. It never changes.
 pub type Id = Int
@@ -226,6 +228,17 @@ pub fn Layout.unpack(self, word: u64) -> Value? {
 
   id = try @index.find(@catalog, word)
   Value { id, encoding: @catalog.encodings[id], word }
+}
+
+// Brings a stored word up to date, as a word of its variant's newest version. Fields are matched by
+// name, whatever versions came between, and a new field is 0. It fails rather than lose a value.
+pub fn Layout.upgrade(self, word: u64) -> u64 fails UpgradeError {
+  value = @unpack(word) else fail :unknown_word(word)
+  if not value.is_retired() { return word }
+
+  newest = @catalog.newest(value.name()) else panic("each name has a newest version")
+  if newest.is_retired { fail :retired(newest.name) }
+  upgrading.convert(word, value.encoding, newest)
 }
 
 // Whether the text is JSON that gives this layout's width, room, variants, tags and bit positions.

@@ -2,7 +2,7 @@
 // and numbers in it are checked too.
 
 import oneword { Field, Layout, Variant }
-import ./samples { events, sized, widened }
+import ./samples { events, narrowed, sized, widened }
 
 fn extend_refusal(add: [Variant] = [], retire: [Text] = []) -> Text {
   var layout = events()
@@ -43,6 +43,17 @@ test pack_refusal {
 test "an unknown id is named" {
   refusal = "{events().pack_id(3, [])}" catch e { "{e}" }
   expect refusal == "no variant has the id 3"
+}
+
+fn upgrade_refusal(word: u64) -> Text {
+  _ = narrowed().upgrade(word) catch e { return "{e}" }
+  "accepted"
+}
+
+test upgrade_refusal {
+  0x9001 => "no variant has the word 0x9001"
+  0x9000 => "quit is retired"
+  0xC784 => "key's code of 900 would be lost"
 }
 
 fn load_refusal(from: Str, to: Str) -> Text {
