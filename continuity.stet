@@ -1,4 +1,4 @@
-// Whether some run of extensions could have made one layout from another.
+// Whether some run of extensions and followed lists could have made one layout from another.
 
 import ./catalog { Catalog, fields_fix_the_tags }
 
@@ -43,6 +43,11 @@ pub fn check(later: Catalog, earlier: Catalog) fails ContinuityError {
     if after.name != before.name { fail :replaced(before.name, after.name) }
     if after.slots != before.slots { fail :different_fields(before.name) }
     if before.is_retired and not after.is_retired { fail :no_longer_retired(before.name) }
+
+    // A retired variant can't be revised, so it must have been in use again to gain a version.
+    if before.is_retired and later.ids[before.name] != id and earlier.ids[before.name] == id {
+      fail :no_longer_retired(before.name)
+    }
   }
 
   proof fields_fix_the_tags(later, earlier, earlier.encodings.size)
@@ -51,8 +56,11 @@ pub fn check(later: Catalog, earlier: Catalog) fails ContinuityError {
 pub spec fn continues(later: Catalog, earlier: Catalog) -> Bool {
   later.word_bits == earlier.word_bits
     and later.encodings.size >= earlier.encodings.size
-    and every id, before in earlier.encodings {
+    and (every id, before in earlier.encodings {
       later.encodings[id].reads_like(before)
         and (if before.is_retired { later.encodings[id].is_retired })
+    })
+    and every name, id in earlier.ids {
+      if earlier.encodings[id].is_retired { later.ids.get(name) == id }
     }
 }

@@ -148,8 +148,8 @@ pub fn Layout.preview(self, variants: [Variant]) -> Changes fails LayoutError {
   following.preview(@catalog, variants)
 }
 
-// Fails unless some run of extensions, or none, could have made this layout from the earlier one.
-// A different word width is reported first, and otherwise the lowest id that has something wrong.
+// Fails unless extending and following lists could have made this layout from the earlier one. A
+// different word width is reported first, and otherwise the lowest id that has something wrong.
 pub fn Layout.check_continues(self, earlier: Layout) fails ContinuityError {
   claim never panics
   claim terminates
@@ -248,8 +248,8 @@ pub spec fn Layout.is_described_by(self, text: [u8]) -> Bool { saving.describes(
 // the same ones retired.
 pub spec fn Layout.is_same_as(self, other: Layout) -> Bool { @catalog.is_same_as(other.catalog) }
 
-// Whether the word is as wide, each earlier variant has the same id, name, tag and fields, and each
-// that was retired still is.
+// Whether the word is as wide, each earlier version has the same id, name, tag and fields, each
+// that was retired still is, and no retired variant has gained a version.
 pub spec fn Layout.continues(self, earlier: Layout) -> Bool {
   continuity.continues(@catalog, earlier.catalog)
 }

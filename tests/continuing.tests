@@ -1,5 +1,5 @@
 import oneword { Field, Layout, Variant }
-import ./samples { events, sized, tags }
+import ./samples { click, events, followed, key, narrowed, sized, tags, widened }
 
 fn extended(take layout: Layout, add: [Variant] = [], retire: [Text] = []) -> Layout {
   _ = layout.extend(add, retire)
@@ -111,4 +111,37 @@ test "a variant's name comes before its fields, and its fields before its retire
   earlier = extended(Layout.new(8, [sized("a", 1)]), retire: ["a"])
   expect Layout.new(8, [sized("b", 2)]).check_continues(earlier) fails :replaced("a", "b")
   expect Layout.new(8, [sized("a", 2)]).check_continues(earlier) fails :different_fields("a")
+}
+
+test "a layout continues those that it followed lists from" {
+  expect widened().check_continues(events()) succeeds
+  expect narrowed().check_continues(each(events(), widened(), narrowed())) succeeds
+  expect extended(widened(), retire: ["key"]).check_continues(each(events(), widened())) succeeds
+}
+
+test "a retired variant that has gained a version is caught, even if it's retired again" {
+  later = each(widened(), extended(widened(), retire: ["key"]))
+  expect later.check_continues(extended(events(), retire: ["key"])) fails :no_longer_retired("key")
+  expect narrowed().check_continues(extended(widened(), retire: ["key"])) fails :no_longer_retired(
+    "key"
+  )
+}
+
+test "a gained version is found at the variant's newest earlier id" {
+  // Key's is 1 here, which comes before scroll's.
+  earlier = extended(with_scroll(), retire: ["key"])
+  expect widened().check_continues(earlier) fails :no_longer_retired("key")
+
+  // Here it's 3, which comes after quit's.
+  renamed = Layout.load(narrowed().save().replace("quit", "exit"))
+  expect renamed.check_continues(extended(widened(), retire: ["key"])) fails :replaced(
+    "quit",
+    "exit",
+  )
+}
+
+test "undoing a revision, or making another from an old copy, is caught" {
+  expect events().check_continues(widened()) fails :no_longer_retired("key")
+  other = followed(events(), [click(), key(9)])
+  expect other.check_continues(widened()) fails :different_fields("key")
 }
