@@ -1,7 +1,7 @@
 // Compares the package with a plain model, in which a word is a string of binary digits. The model
 // takes nothing from the package, and chooses its own tags.
 
-import oneword { ContinuityError, Field, Layout, Variant }
+import oneword { ContinuityError, Field, Layout, UpgradeError, Variant }
 
 data Known { variant: Variant, tag: Text, is_retired: Bool = false }
 data Model { word_bits: Int, known: List<Known> = [] }
@@ -22,7 +22,7 @@ fn Model.free_words(self) -> i128 {
 }
 
 fn Model.allows(self, add: [Variant], retire: [Text]) -> Bool {
-  names = @known.map(each => each.variant.name)
+  names = Set.of(@known.map(each => each.variant.name)).keys()
   var needed: i128 = 0
   for variant in add { needed += patterns(variant) }
 
@@ -30,6 +30,16 @@ fn Model.allows(self, add: [Variant], retire: [Text]) -> Bool {
     and Set.of(names + add.map(variant => variant.name)).size == names.size + add.size
     and retire.all(name => names.has(name))
 }
+
+fn Model.versions(self, name: Str) -> List<Known> {
+  @known.filter(each => each.variant.name == name)
+}
+
+fn Model.in_use(self) -> List<Variant> {
+  @known.filter(each => not each.is_retired).map(each => each.variant)
+}
+
+fn Model.has_retired(self, name: Str) -> Bool { @versions(name).last()?.is_retired == true }
 
 // Returns the lowest tag of this length that begins with `start`, and that no other tag begins or
 // continues. Every saved layout depends on this rule, so don't update it to match the code.
@@ -62,6 +72,31 @@ fn Model.readings(self, word: u64) -> List<(Int, List<u64>)> {
   readings
 }
 
+// Returns the newest version's tag, followed by the digits of each of its fields.
+fn Model.upgrade(self, word: u64) -> u64 {
+  (id, values) = @readings(word).first() else fail UpgradeError.unknown_word(word)
+  was = @known[id].variant
+  newest = @versions(was.name).last() else panic("the word's own version is one")
+  if newest.is_retired { fail UpgradeError.retired(was.name) }
+
+  widths = Map.of(newest.variant.fields, field => (field.name, field.bits))
+  var by_name = Map<Text, u64>()
+  for at, field in was.fields {
+    if values[at] >= i128(1) << (widths.get(field.name) else 0) {
+      fail UpgradeError.value_lost(was.name, field.name, values[at])
+    }
+
+    by_name[field.name] = values[at]
+  }
+
+  var digits = copy newest.tag
+  for name, bits in widths {
+    digits.add((by_name.get(name) else 0).to_radix(2, 64).last_bytes(bits))
+  }
+
+  number(digits)
+}
+
 // Returns every reason why this doesn't continue the earlier model, in order of precedence.
 fn Model.breaks_with(self, earlier: Model) -> List<ContinuityError> {
   var reasons = List<ContinuityError>()
@@ -80,6 +115,11 @@ fn Model.breaks_with(self, earlier: Model) -> List<ContinuityError> {
     if now.variant.name != name { reasons.push(:replaced(name, now.variant.name)) }
     if now.variant.fields != was.variant.fields { reasons.push(:different_fields(name)) }
     if was.is_retired and not now.is_retired { reasons.push(:no_longer_retired(name)) }
+
+    was_newest = earlier.versions(name).last() == was
+    if was_newest and was.is_retired and @versions(name).size > earlier.versions(name).size {
+      reasons.push(:no_longer_retired(name))
+    }
   }
 
   reasons
@@ -92,6 +132,9 @@ fn number(digits: Str) -> u64 {
 }
 
 fn expect_same_reading(layout: Layout, model: Model, word: u64) {
+  upgraded = "{layout.upgrade(word)}" catch e { "{e}" }
+  expect upgraded == ("{model.upgrade(word)}" catch e { "{e}" })
+
   value = layout.unpack(word) else {
     expect model.readings(word) == []
     return
@@ -100,6 +143,8 @@ fn expect_same_reading(layout: Layout, model: Model, word: u64) {
   expect model.readings(word) == [(value.id, value.fields())]
   known = model.known[value.id]
   expect value.name() == known.variant.name and value.is_retired() == known.is_retired
+  expect model.versions(value.name())[value.version() - 1] == known
+  expect layout.is_in_use(value.name()) == not model.has_retired(value.name())
   expect known.variant.fields.filter_map(field => value.field(field.name)) == value.fields()
 
   // This is how users read and write a word in code of their own.
@@ -109,8 +154,12 @@ fn expect_same_reading(layout: Layout, model: Model, word: u64) {
   for at, slot in encoding.slots { by_hand |= value.field_at(at) << slot.shift }
   expect by_hand == word
 
-  if known.is_retired {
+  if model.has_retired(value.name()) {
     expect layout.pack(value.name(), value.fields()) fails :retired(_)
+  }
+
+  if known.is_retired {
+    expect layout.pack_id(value.id, value.fields()) fails :retired(_)
   } else {
     expect layout.pack(value.name(), value.fields()) == word
   }
@@ -122,7 +171,16 @@ type Percent = Int where 0 <= it <= 100
 
 // The payload is a share of the word, and the first of two fields has a share of that.
 data Shape { name: Name, payload: Percent, first_field: Percent }
-type Step = add(Shape) | retire(Name) | extend(List<Shape>, List<Name>) | save_and_load
+
+// What a list does with a variant that's in use.
+type Edit = keep | leave_out | reshape(Shape) | reverse_fields | drop_field | rename_field
+
+type Step =
+  | add(Shape)
+  | retire(Name)
+  | extend(List<Shape>, List<Name>)
+  | follow(first: Shape?, edits: List<Edit>, is_reversed: Bool)
+  | save_and_load
 
 fn Shape.variant(self, word_bits: Int) -> Variant {
   bits = word_bits * @payload / 100
@@ -139,21 +197,73 @@ fn extend_both(edit layout: Layout, edit model: Model, shapes: [Shape], names: [
   }
 
   room = layout.extend(add, retire)
-  for edit each in model.known {
-    each.is_retired = each.is_retired or retire.has(each.variant.name)
-  }
+  model.retire(retire)
+  model.add_as_in(layout, add)
+  expect room.free_words == model.free_words()
+}
 
+fn Model.retire(edit self, names: [Text]) {
+  for edit each in @known {
+    each.is_retired = each.is_retired or names.has(each.variant.name)
+  }
+}
+
+// Chooses tags for the variants, and expects the layout to have chosen the same.
+fn Model.add_as_in(edit self, layout: Layout, add: [Variant]) {
   for variant in add {
-    length = model.word_bits - variant.fields.sum(field => field.bits)
-    tag = model.lowest_free_tag(length) else panic("enough words are free, but no tag is")
-    encoding = layout.encodings()[model.known.size]
+    length = @word_bits - variant.fields.sum(field => field.bits)
+    tag = @lowest_free_tag(length) else panic("enough words are free, but no tag is")
+    encoding = layout.encodings()[@known.size]
     expect encoding.tag_digits() == tag
     expect encoding.tag() == number(tag) and encoding.tag_bits == tag.size
-    expect not model.known.any(each => each.tag.starts_with(tag) or tag.starts_with(each.tag))
-    model.known.push(Known { variant, tag })
+    expect not @known.any(each => each.tag.starts_with(tag) or tag.starts_with(each.tag))
+    @known.push(Known { variant, tag })
+  }
+}
+
+fn Model.edited_list(self, edits: [Edit]) -> List<Variant> {
+  var variants = List<Variant>()
+  for at, variant in @in_use() {
+    var fields = copy variant.fields
+    match edits.get(at) else Edit.keep {
+      :keep => {}
+      :leave_out => continue
+      :reshape(shape) => fields = shape.variant(@word_bits).fields
+      :reverse_fields => fields.reverse()
+      :drop_field => _ = fields.pop()
+      :rename_field => if not fields.is_empty() { fields[0].name += "2" }
+    }
+
+    variants.push(Variant(variant.name, fields))
   }
 
-  expect room.free_words == model.free_words()
+  variants
+}
+
+fn follow_both(edit layout: Layout, edit model: Model, variants: [Variant]) {
+  names = variants.map(variant => variant.name)
+  changed = variants.filter(variant => not model.in_use().has(variant))
+  if Set.of(names).size < names.size
+      or names.any(name => model.has_retired(name))
+      or changed.sum(patterns) > model.free_words() {
+    expect layout.preview(variants) fails _
+    expect layout.follow(variants) fails _
+    return
+  }
+
+  changes = layout.preview(variants)
+  expect layout.follow(variants) == changes
+
+  old_names = model.in_use().map(variant => variant.name)
+  changed_names = changed.map(variant => variant.name)
+  expect changes.added == changed_names.filter(name => not old_names.has(name))
+  expect changes.revised == changed_names.filter(name => old_names.has(name))
+  expect changes.retired == old_names.filter(name => not names.has(name))
+
+  model.retire(changes.revised + changes.retired)
+  model.add_as_in(layout, changed)
+  expect changes.room.free_words == model.free_words()
+  expect layout.follow(variants.reversed()).is_empty()
 }
 
 fn take_steps(word_bits: Int, steps: [Step]) -> (Layout, Model) {
@@ -163,6 +273,12 @@ fn take_steps(word_bits: Int, steps: [Step]) -> (Layout, Model) {
       :add(shape) => extend_both(edit layout, edit model, [shape], [])
       :retire(name) => extend_both(edit layout, edit model, [], [name])
       :extend(shapes, names) => extend_both(edit layout, edit model, shapes, names)
+      :follow(first, edits, is_reversed) => {
+        var variants = model.edited_list(edits)
+        if first is some(shape) { variants.insert(0, shape.variant(word_bits)) }
+        if is_reversed { variants.reverse() }
+        follow_both(edit layout, edit model, variants)
+      }
       :save_and_load => layout = Layout.load(layout.save())
     }
   }
@@ -251,5 +367,37 @@ test "every pair of small layouts gets the model's verdict" {
   layouts = small_layouts()
   for later in layouts {
     for earlier in layouts { expect_same_verdict(later, earlier) }
+  }
+}
+
+// Returns the saved text of every layout that following some of the lists can make from this one.
+fn reachable(start: Str, lists: [List<Variant>]) -> Set<Text> {
+  var found = Set<Text>(), pending: List<Text> = [start]
+  while pending.pop() is some(text) {
+    if found.has(text) { continue }
+    found.add(text)
+    for variants in lists {
+      var layout = Layout.load(text)
+      _ = layout.follow(variants) catch _ { continue }
+      pending.push(layout.save())
+    }
+  }
+
+  found
+}
+
+test "a 2-bit layout continues another just when some run of lists leads to it" {
+  choices_of_a: List<List<Variant>> = [[], [Variant("a")], [Variant("a", [Field("x", 0)])]]
+  lists = choices_of_a + choices_of_a.map(variants => variants + [Variant("b")])
+  texts = reachable(Layout.new(2, []).save(), lists)
+  expect texts.any(text => text.contains(`"version": 4`))
+
+  for earlier in texts {
+    reached = reachable(earlier, lists)
+    for later in texts {
+      var passes = true
+      Layout.load(later).check_continues(Layout.load(earlier)) catch _ { passes = false }
+      expect passes == reached.has(later)
+    }
   }
 }
