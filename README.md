@@ -1,5 +1,5 @@
 # oneword
-Fits many variants, such as events, handles or commands, in one word of 1 to 64 bits. You list the variants and the widths of their fields, and it assigns tags and bit positions. You can add and retire variants later, and no word that you've stored changes its meaning.
+Fits many variants, such as events, handles or commands, in one word of 1 to 64 bits. You list the variants and the widths of their fields, and it assigns tags and bit positions. You can add and retire variants later, or change their fields, and no word that you've stored changes its meaning.
 
 Add it to a program with `stet add DIR local/oneword`, where DIR is this folder. demo/main.stet is a whole program to start from.
 
@@ -27,7 +27,7 @@ fn main() {
 }
 ```
 
-From then on, **load the saved layout and extend it.** A new layout from an edited list knows nothing of the old tags.
+From then on, **load the saved layout and extend it,** or have it [follow your list](#following-your-list). A new layout from an edited list knows nothing of the old tags.
 
 ```stet
 import io
@@ -66,28 +66,97 @@ If events.json was edited, or was extended from an old copy, this exits with 1 a
 
 The check knows only the two layouts that it's given. It can't tell whether released.json is really your last release's, or was edited too. Nor does it protect words that were stored with some other layout, such as one from a branch or from between two releases, unless you check against that one as well.
 
+## Following your list
+If your variants are listed in your source, `follow` works out what to add, revise and retire. This program updates the events.json that the first one made, and can be run again and again:
+
+```stet
+import io
+import local/oneword { Field, Layout, Variant }
+
+const variants: List<Variant> = [
+  Variant("click", [Field("x", 8), Field("y", 7)]),
+  Variant("key", [Field("modifiers", 4), Field("code", 10)]),  // Its code had 8 bits.
+  Variant("scroll", [Field("lines", 12)]),
+]
+
+fn main() {
+  var report = ""
+  io.update("events.json", saved => {
+    // Starting afresh when the file is missing would give out the old tags again.
+    var layout = Layout.load(saved else fail io.error("events.json", :missing))
+    report = "{layout.follow(variants)}"
+    layout.save().into_bytes()
+  })
+
+  // This begins "added scroll; revised key; retired quit", and on a second run "no changes".
+  Console.print(report)
+
+  word = Layout.load(io.read("events.json")).upgrade(0x8141)
+  Console.print("8141 is now {word.hex(4)}")  // 8141 is now c441
+}
+```
+
+**Following an out-of-date list retires newer variants for good.** If an old build or branch lists no scroll, following its list retires scroll, and no later list can bring it back. It also revises variants back to their old fields, which uses up room. So follow your list once for each release, and at startup only check that there's nothing to change:
+
+```stet
+import io
+import local/oneword { Field, Layout, Variant }
+
+const variants: List<Variant> = [
+  Variant("click", [Field("x", 8), Field("y", 7)]),
+  Variant("key", [Field("modifiers", 4), Field("code", 10)]),
+  Variant("scroll", [Field("lines", 12)]),
+]
+
+fn main() -> u8 {
+  changes = Layout.load(io.read("events.json")).preview(variants)
+  if changes.is_empty() { return 0 }
+
+  Log.line("events.json doesn't match this program's list: {changes}")
+  1
+}
+```
+
+A new name is added, and a variant in use that isn't listed is retired. One whose fields differ, in names, order or widths, is revised: it gets a new version, with a new id and tag, under the same name. Added and revised variants get those in the list's order, and otherwise order doesn't matter. `follow` refuses repeated names or fields, and what doesn't fit, with the same `LayoutError` as `extend`. It refuses a retired name with `:retired(variant)`.
+
+Versions count from 1, and going back to earlier fields makes one more. In `pack`, `id_of` and `extend`'s `retire`, a name means its newest version, so look ids up again after you follow a list. An older version counts as retired, and keeps its id, its tag and the room that it used. Its words still unpack, with that version's own fields.
+
+`upgrade` turns a stored word into one of its variant's newest version, so that your readers only have to know that one. It matches fields by name, whatever versions came between, and a new field is 0. To it, a renamed field is one that's gone and one that's new.
+
+| `UpgradeError` | Why the word is refused |
+|-|-|
+| `:unknown_word(word)` | No variant has it. |
+| `:retired(variant)` | Its variant is no longer in use, whichever version the word has. |
+| `:value_lost(variant, field, value)` | The value is too large for its new width, or isn't 0 and its field is gone. This is the first such field in the old version's order. |
+
+## Reference
 | Call | What it does |
 |-|-|
 | `Layout.new(word_bits, variants)` | Makes a first layout. |
 | `pack(name, values)` | Returns a word, given an unsigned value for each field in order. |
-| `id_of(name)`, `pack_id(id, values)` | Look a name up once, and then pack faster. An id is the variant's position in the order that they were added. |
+| `id_of(name)`, `pack_id(id, values)` | Look a name up once, and then pack faster. An id is a version's position among all that the layout was given. |
 | `unpack(word)` | Returns a `Value`, or none if no variant has that word. It allocates nothing. |
-| `Value` | Has `id`, `name()`, `is_retired()`, `field(name)`, `field_at(position)` and `fields()`. |
+| `Value` | Has `id`, `name()`, `version()`, `is_retired()`, `field(name)`, `field_at(position)` and `fields()`. `is_retired()` is true for an older version too. |
+| `is_in_use(name)` | Says whether the variant itself is in use, which means that its newest version isn't retired. |
+| `upgrade(word)` | Brings a stored word up to date, or fails with an `UpgradeError`. A word that's up to date comes back unchanged. |
 | `extend(add:, retire:)` | Adds and retires variants, all or none, and returns the `Room` that's left. |
+| `follow(variants)` | Changes the layout to match your whole list, all or none, and returns the `Changes`. |
+| `preview(variants)` | Returns or fails as `follow` would, and changes nothing. |
+| `Changes` | Has the names `added` and `revised`, in the list's order, and `retired`, in the order of their newest ids. It also has the `room` that's left, and `is_empty()`. |
 | `room()` | Returns a `Room`, with `free_words`, `widest_payload()` and `variants_of(payload_bits)`. |
-| `encodings()` | Lists each variant's `tag()` and `tag_bits`, and its fields' `slots`, each with a `shift` and a `mask`. |
+| `encodings()` | Lists each version of each variant, with its `version`, `tag()` and `tag_bits`, and its fields' `slots`, each with a `shift` and a `mask`. |
 | `save()`, `Layout.load(text)` | Write and read the layout as JSON. The package touches no files itself. |
-| `check_continues(earlier)` | Fails with a `ContinuityError` unless some run of extensions, or none, could have made this layout from the earlier one. It changes neither. |
+| `check_continues(earlier)` | Fails with a `ContinuityError` unless some run of extensions and followed lists, or none, could have made this layout from the earlier one. It changes neither. |
 
 A variant's tag takes the highest bits, and is as long as its fields allow. The fields follow in order, down to bit 0. So a variant with n bits of fields uses 2^n of the word's values, and any variants fit if those add up to no more than the word has. It makes no difference what order they come in, or how many extensions it takes.
 
 A width has a ranged type, so if one comes from input, check it with `Bits.of(n)` or `WordBits.of(n)`.
 
-A retired variant can't be packed, but its words still unpack. It keeps its tag and its name for good, so retiring frees no room, and to change a variant's fields you add one with a new name.
+A retired variant can't be packed, but its words still unpack. It keeps its tag and its name for good, so retiring frees no room. `extend` refuses any name that's taken, so to change a variant's fields, use `follow`.
 
-Don't edit a saved layout, and always extend the latest one. `load` refuses a file whose tags, positions and room disagree, as after a bad merge, and then you should restore a good copy. But it can't tell that a file is out of date, or notice an edit that keeps it consistent, such as swapping two names or changing `is_retired`. That's what `check_continues` is for.
+Don't edit a saved layout, and always extend the latest one. `load` refuses a file whose versions, tags, positions and room disagree, as after a bad merge, or in which an older version isn't retired, and then you should restore a good copy. But it can't tell that a file is out of date, or notice an edit that keeps it consistent, such as swapping two names or changing a newest version's `is_retired`. That's what `check_continues` is for.
 
-The check allows new variants and new retirements. If it fails, it gives one reason, and a different width comes first. Otherwise it takes the earlier layout's variant with the lowest id that has something wrong, and gives the first of the other four that applies:
+The check allows new variants, new retirements and new versions of the variants that were in use. If it fails, it gives one reason, and a different width comes first. Otherwise it takes the earlier layout's lowest id that has something wrong, and gives the first of the other four that applies:
 
 | `ContinuityError` | What's wrong |
 |-|-|
@@ -95,7 +164,7 @@ The check allows new variants and new retirements. If it fails, it gives one rea
 | `:missing(variant)` | The later layout has no variant with that id. |
 | `:replaced(variant, replacement)` | That id has another name. |
 | `:different_fields(variant)` | Its fields differ in their names, order or widths. |
-| `:no_longer_retired(variant)` | It was retired, and now isn't. |
+| `:no_longer_retired(variant)` | It was retired, and now isn't. Or it was a retired variant's newest version, and the variant has gained another. |
 
 ## What's proved
 These hold for every word width, list of variants, word and text. The claims are in oneword.stet and proved.stet, and on the types in catalog.stet, encoding.stet and slot.stet.

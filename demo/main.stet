@@ -13,7 +13,7 @@ fn print_layout(layout: Layout) {
 
 fn describe(layout: Layout, word: u64) -> Text {
   value = layout.unpack(word) else return "unknown"
-  "{value.name()} {value.fields()}"
+  "{value.name()} {value.fields()}, version {value.version()}"
 }
 
 // Returns the saved layout and a log of events. A real program would keep both in files.
@@ -32,10 +32,13 @@ fn first_release() -> (Text, List<u64>) {
 // Starts from the saved layout. Calling Layout.new with the new list could give old tags away.
 fn second_release(saved: Str) -> Layout {
   var layout = Layout.load(saved)
-  wide_key = Variant("key2", [Field("modifiers", 4), Field("code", 10)])
-  room = layout.extend(add: [wide_key], retire: ["key"])
+  changes = layout.follow([
+    Variant("click", [Field("x", 8), Field("y", 7)]),
+    Variant("key", [Field("modifiers", 4), Field("code", 10)]),
+    Variant("quit"),
+  ])
 
-  Console.print("Release 2: {room}")
+  Console.print("Release 2: {changes}")
   print_layout(layout)
   layout
 }
@@ -45,7 +48,9 @@ fn main() {
   layout = second_release(saved)
 
   Console.print("The log:")
-  for word in old_log + [layout.pack("key2", [1, 900]), layout.pack("quit", [])] {
+  for word in old_log + [layout.pack("key", [1, 900]), layout.pack("quit", [])] {
     Console.print("  {word.hex(4)} is {describe(layout, word)}")
+    upgraded = layout.upgrade(word)
+    if upgraded != word { Console.print("    and is now {upgraded.hex(4)}") }
   }
 }

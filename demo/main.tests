@@ -9,15 +9,16 @@ test "the second release reads the first one's log" {
       click   0 x:8 y:7
       key     1000 modifiers:4 code:8
       quit    1001000000000000
-    Release 2: 12287 of 65536 words free, for a payload of up to 13 bits
+    Release 2: revised key; 12287 of 65536 words free, for a payload of up to 13 bits
       click   0 x:8 y:7
       key     1000 modifiers:4 code:8 (retired)
       quit    1001000000000000
-      key2    11 modifiers:4 code:10
+      key     11 modifiers:4 code:10
     The log:
-      6464 is click [200, 100]
-      8141 is key [1, 65]
-      c784 is key2 [1, 900]
-      9000 is quit []
+      6464 is click [200, 100], version 1
+      8141 is key [1, 65], version 1
+        and is now c441
+      c784 is key [1, 900], version 2
+      9000 is quit [], version 1
     """
 }

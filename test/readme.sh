@@ -1,6 +1,7 @@
 #!/bin/sh
-# Builds the programs in README.md as a user would. Checks that a copy of the first two can't lose a
-# saved layout, and that the third catches one that doesn't continue the last release's.
+# Builds the programs in README.md as a user would. Checks that those that save a layout can't lose
+# one, that the third catches one that doesn't continue the last release's, that the fourth can be
+# run twice, and that the fifth catches a layout that doesn't match its list.
 set -eu
 
 package=$PWD
@@ -38,6 +39,8 @@ example 1 | build create
 example 2 | build add_scroll
 example 2 | sed 's/"scroll"/"zoom"/' | build add_zoom
 example 3 | build check
+example 4 | build follow
+example 5 | build start
 
 [ "$(./create)" = "8141 is key [1, 65]" ] || report "the first program printed something else"
 [ "$(./add_scroll)" = "24575 of 65536 words free, for a payload of up to 14 bits" ] ||
@@ -85,5 +88,38 @@ code=0
 if [ $code != 1 ] || [ -s check.out ] || ! grep -q 'scroll is replaced by zoom' check.err; then
   report "the check didn't fail with its reason after an old copy was extended"
 fi
+
+rm events.json
+if ./follow > /dev/null 2>&1 || [ -e events.json ]; then
+  report "a missing layout followed a list"
+fi
+
+cp first.json events.json
+code=0
+./start 2> start.err || code=$?
+if [ $code != 1 ] || ! grep -q 'added scroll; revised key; retired quit' start.err; then
+  report "the check at startup didn't fail with the changes"
+fi
+cmp -s events.json first.json || report "the check at startup changed the saved layout"
+
+rest="8191 of 65536 words free, for a payload of up to 12 bits
+8141 is now c441"
+[ "$(./follow)" = "added scroll; revised key; retired quit; $rest" ] ||
+  report "following the list printed something else"
+cp events.json followed.json
+[ "$(./follow)" = "no changes; $rest" ] || report "following the list again printed something else"
+cmp -s events.json followed.json || report "following the list again changed the saved layout"
+./start || report "the check at startup failed after the list was followed"
+
+for round in $(seq 20); do
+  cp first.json events.json
+  ./follow > one.out &
+  ./follow > other.out || report "follow failed beside another"
+  wait $! || report "follow failed beside another"
+  if [ "$(cat one.out other.out | grep -c 'no changes')" != 1 ] || ! cmp -s events.json followed.json; then
+    report "two runs of follow at the same time didn't take turns in round $round"
+    break
+  fi
+done
 
 exit $status
