@@ -48,6 +48,14 @@ fn time_layout(variant_count: Size) {
     value = layout.unpack(words[n]) else panic("this layout packed the word")
     value.field_at(0) + value.field_at(1) + value.field_at(2)
   })
+
+  revised = variants[1..].map(variant => Variant(variant.name, variant.fields.reversed()))
+  listed = Clock.monotonic()
+  _ = layout.follow(revised)
+  followed = Clock.monotonic()
+  if not layout.preview(revised).is_empty() { panic("the list was just followed") }
+  Console.print("  follow {followed - listed}, preview {Clock.monotonic() - followed}")
+  time_calls("upgrade", n => layout.upgrade(words[n]))
 }
 
 fn main() {
