@@ -3,7 +3,7 @@
 import ./block { Block }
 import ./encoding { Encoding, fields_fix_the_slots }
 import ./space { Space }
-import ./variant { Variant, pattern_count }
+import ./variant { Variant, are_distinct, has_name, pattern_count }
 
 pub type WordBits = Int where 1 <= it <= 64
 
@@ -42,6 +42,9 @@ pub type Catalog {
       and (id == newest or (id < newest and encoding.is_retired))
   }
   claim every name, id in @ids { id < @encodings.size and @encodings[id].name == name }
+  // A name's versions count up from 1, and each has other fields than the one before it.
+  claim every id, encoding in @encodings { 1 <= encoding.version <= id + 1 }
+  claim versions_are_in_turn(@encodings)
 
 pub type LayoutError =
   | name_taken(variant: Text)
@@ -94,11 +97,33 @@ pub fn Catalog.add_all(edit self, variants: [Variant]) fails LayoutError {
 
 // Makes each of the variants the newest version of its name.
 pub fn Catalog.add_versions(edit self, variants: [Variant]) {
+  proved require are_distinct(variants) and pattern_count(variants) <= @space.free_words
+  proved require every variant in variants { not @has_as_newest(variant) }
+
   spec before = old @encodings
+
+  claim @word_bits == old @word_bits and @encodings.size == before.size + variants.size
+  claim every id, encoding in before {
+    @encodings[id].reads_like(encoding)
+      and @encodings[id].is_retired == (encoding.is_retired or has_name(variants, encoding.name))
+  }
+
+  claim every at, variant in variants { @encodings[before.size + at].encodes(variant) }
+  claim every id in before.size..@encodings.size { not @encodings[id].is_retired }
+  claim @space.free_words == old @space.free_words - pattern_count(variants)
 
   for at, variant in variants {
     invariant @word_bits == old @word_bits and @encodings.size == before.size + at
-    invariant every id, encoding in before { @encodings[id] == encoding }
+    invariant every id, encoding in before {
+      @encodings[id].reads_like(encoding)
+        and @encodings[id].is_retired
+          == (encoding.is_retired or has_name(variants[..at], encoding.name))
+    }
+
+    invariant every i in at..variants.size {
+      @ids.get(variants[i].name) == (old @ids).get(variants[i].name)
+    }
+
     invariant every i in 0..at { @encodings[before.size + i].encodes(variants[i]) }
     invariant every id in before.size..@encodings.size { not @encodings[id].is_retired }
     invariant @space.free_words == old @space.free_words - pattern_count(variants[..at])
@@ -115,9 +140,20 @@ pub fn Catalog.has_as_newest(self, variant: Variant) -> Bool {
 }
 
 pub fn Catalog.retire_all(edit self, names: [Text]) {
+  proved require every name in names { @ids.has(name) }
+
   spec before = old @encodings
 
+  claim @word_bits == old @word_bits and @space == old @space and identical(@ids, old @ids)
+  claim @encodings.size == before.size
+  claim every id, each in @encodings {
+    each.reads_like(before[id])
+      and each.is_retired == (before[id].is_retired or names.has(each.name))
+  }
+
   for at, name in names {
+    invariant @word_bits == old @word_bits and @space == old @space and identical(@ids, old @ids)
+    invariant @encodings.size == before.size
     invariant every id, each in @encodings {
       each.reads_like(before[id])
         and each.is_retired == (before[id].is_retired or names[..at].has(each.name))
@@ -139,6 +175,7 @@ pub fn Catalog.retire(edit self, name: Text) {
   }
 
   @encodings[@ids[name]].retire()
+  proof retiring_keeps_the_versions(old @encodings, @encodings)
 }
 
 fn Catalog.check_names(self, variants: [Variant]) fails LayoutError {
@@ -181,7 +218,15 @@ pub fn Catalog.add_version(edit self, variant: Variant) {
   proved require 1 << variant.payload_bits() <= @space.free_words
 
   claim @word_bits == old @word_bits and @encodings.size == old @encodings.size + 1
-  claim every id, encoding in old @encodings { @encodings[id] == encoding }
+  claim every id, before in old @encodings {
+    @encodings[id].reads_like(before)
+      and @encodings[id].is_retired == (before.is_retired or before.name == variant.name)
+  }
+
+  claim every name: Text {
+    name == variant.name or @ids.get(name) == (old @ids).get(name)
+  }
+
   claim @encodings[old @encodings.size].encodes(variant)
   claim not @encodings[old @encodings.size].is_retired
   claim @space.free_words == old @space.free_words - (1 << variant.payload_bits())
@@ -189,9 +234,11 @@ pub fn Catalog.add_version(edit self, variant: Variant) {
   version = (@newest(variant.name)?.version else 0) + 1
   if version > 1 { @retire(variant.name) }
 
+  spec retired = self
   block = @space.allocate(variant.payload_bits()) else panic("the room was checked")
   @ids[variant.name] = @encodings.size
   @encodings.push(Encoding.new(variant, version, block, @word_bits))
+  proof adding_keeps_the_versions(retired, @encodings)
 }
 
 // Whether none of the first `count` variants has a word in the block.
@@ -199,20 +246,103 @@ spec fn is_unused(block: Block, encodings: [Encoding], count: Int) -> Bool {
   every id, encoding in encodings { id >= count or encoding.block.is_apart_from(block) }
 }
 
+spec fn versions_are_in_turn(encodings: [Encoding]) -> Bool {
+  opaque
+
+  (every j, later in encodings {
+    every i in 0..j {
+      encodings[i].name != later.name or encodings[i].version < later.version
+    }
+  })
+    and every j, later in encodings {
+      later.version == 1 or any i in 0..j { later.revises(encodings[i]) }
+    }
+}
+
 // Whether each variant has a name of its own, and so does each of its fields.
 pub spec fn are_new(variants: [Variant], encodings: [Encoding]) -> Bool {
-  every j, variant in variants {
-    variant.has_distinct_fields()
-      and (every i in 0..j { variants[i].name != variant.name })
-      and (every encoding in encodings { encoding.name != variant.name })
+  are_distinct(variants) and every variant in variants {
+    every encoding in encodings { encoding.name != variant.name }
   }
 }
 
-// A catalog's variants could all be added to an empty one.
+proof fn retiring_keeps_the_versions(before: [Encoding], after: [Encoding]) {
+  require versions_are_in_turn(before), after.size == before.size
+  require every id, encoding in after { encoding.reads_like(before[id]) }
+
+  claim versions_are_in_turn(after)
+}
+
+proof fn adding_keeps_the_versions(before: Catalog, after: [Encoding]) {
+  require after.size == before.encodings.size + 1
+
+  spec added = after[before.encodings.size]
+
+  require every id, encoding in before.encodings { after[id] == encoding }
+  require if before.ids.get(added.name) is some(id) {
+    added.revises(after[id])
+  } else {
+    added.version == 1
+  }
+
+  claim versions_are_in_turn(after)
+
+  versions_rise(before)
+  prove every encoding in before.encodings {
+    encoding.name != added.name or encoding.version < added.version
+  }
+
+  prove every j in 0..before.encodings.size {
+    after[j].version == 1 or any i in 0..j { after[j].revises(after[i]) }
+  }
+}
+
+// A version only repeats a name if it isn't the first.
+pub proof fn versions_rise(catalog: Catalog) {
+  claim every j, later in catalog.encodings {
+    every i in 0..j {
+      catalog.encodings[i].name != later.name or catalog.encodings[i].version < later.version
+    }
+  }
+}
+
+// If a catalog's variants are added to another in turn, none has its name's newest fields.
+pub proof fn next_version_differs(whole: Catalog, start: Catalog, variants: [Variant]) {
+  spec id = start.encodings.size
+
+  require whole.lists(variants), id < variants.size, start.lists(variants[..id])
+
+  claim not start.has_as_newest(variants[id])
+
+  if start.ids.get(variants[id].name) is some(newest) {
+    prove whole.encodings[id].revises(whole.encodings[newest])
+    if start.has_as_newest(variants[id]) {
+      fields_fix_the_slots(whole.encodings[newest], whole.encodings[id], variants[id])
+    }
+  }
+}
+
+// If the first `count` variants have the same names, they have the same versions.
+pub proof fn names_fix_the_versions(a: Catalog, b: Catalog, count: Int) {
+  require 0 <= count <= a.encodings.size, count <= b.encodings.size
+  require every id in 0..count { a.encodings[id].name == b.encodings[id].name }
+
+  claim every id in 0..count { a.encodings[id].version == b.encodings[id].version }
+
+  if count > 0 {
+    id = count - 1
+    names_fix_the_versions(a, b, id)
+    prove a.encodings[id].version <= b.encodings[id].version
+    prove b.encodings[id].version <= a.encodings[id].version
+  }
+}
+
+// A catalog's variants all have distinct fields, and would fit in an empty one.
 pub proof fn listed_variants_fit(catalog: Catalog, variants: [Variant]) {
   require catalog.lists(variants)
 
-  claim are_new(variants, []) and pattern_count(variants) <= 1 << catalog.word_bits
+  claim every variant in variants { variant.has_distinct_fields() }
+  claim pattern_count(variants) + catalog.space.free_words == 1 << catalog.word_bits
 
   prove every id, variant in variants {
     catalog.encodings[id].block.bits == variant.fields.sum(field => field.bits)
@@ -231,6 +361,7 @@ pub proof fn variants_fix_the_layout(a: Catalog, b: Catalog, variants: [Variant]
   }
 
   fields_fix_the_tags(a, b, variants.size)
+  names_fix_the_versions(a, b, variants.size)
 }
 
 // If the first `count` variants have the same fields, they have the same tags, whatever follows.

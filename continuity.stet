@@ -1,6 +1,6 @@
 // Whether some run of extensions and followed lists could have made one layout from another.
 
-import ./catalog { Catalog, fields_fix_the_tags }
+import ./catalog { Catalog, fields_fix_the_tags, names_fix_the_versions }
 
 // Each `variant` is a name in the earlier layout.
 pub type ContinuityError =
@@ -39,6 +39,10 @@ pub fn check(later: Catalog, earlier: Catalog) fails ContinuityError {
         and (if earlier.encodings[i].is_retired { later.encodings[i].is_retired })
     }
 
+    invariant every name, i in earlier.ids {
+      if i < id and earlier.encodings[i].is_retired { later.ids.get(name) == i }
+    }
+
     after = later.encodings.get(id) else fail :missing(before.name)
     if after.name != before.name { fail :replaced(before.name, after.name) }
     if after.slots != before.slots { fail :different_fields(before.name) }
@@ -51,6 +55,7 @@ pub fn check(later: Catalog, earlier: Catalog) fails ContinuityError {
   }
 
   proof fields_fix_the_tags(later, earlier, earlier.encodings.size)
+  proof names_fix_the_versions(later, earlier, earlier.encodings.size)
 }
 
 pub spec fn continues(later: Catalog, earlier: Catalog) -> Bool {
@@ -63,4 +68,25 @@ pub spec fn continues(later: Catalog, earlier: Catalog) -> Bool {
     and every name, id in earlier.ids {
       if earlier.encodings[id].is_retired { later.ids.get(name) == id }
     }
+}
+
+// Each retired variant keeps its newest id if each new version has a new name, or one that was in
+// use.
+pub proof fn retired_ids_stay(later: Catalog, earlier: Catalog) {
+  require later.encodings.size >= earlier.encodings.size
+  require every id, before in earlier.encodings { later.encodings[id].name == before.name }
+  require every id in earlier.encodings.size..later.encodings.size {
+    if earlier.ids.get(later.encodings[id].name) is some(was) {
+      not earlier.encodings[was].is_retired
+    }
+  }
+
+  claim every name, id in earlier.ids {
+    if earlier.encodings[id].is_retired { later.ids.get(name) == id }
+  } by {
+    prove later.encodings[id].name == name
+    prove later.ids.get(name) is some(newest)
+      and id <= newest
+      and later.encodings[newest].name == name
+  }
 }

@@ -189,6 +189,11 @@ pub spec fn Encoding.reads_like(self, other: Encoding) -> Bool {
     and @block == other.block
 }
 
+// Whether this is the version after the other, and has other fields.
+internal spec fn Encoding.revises(self, other: Encoding) -> Bool {
+  @name == other.name and @version == other.version + 1 and @slots != other.slots
+}
+
 // The lowest `count` binary digits of a number, with the highest first.
 pub spec fn binary_digits(number: Int, count: Int) -> [u8] {
   claim if count >= 0 { result.size == count }

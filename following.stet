@@ -1,8 +1,9 @@
 // Changes a layout to match the user's whole list of variants.
 
 import ./catalog { Catalog, LayoutError }
+import ./encoding { Encoding }
 import ./room { Room }
-import ./variant { Variant }
+import ./variant { Variant, are_distinct, has_name, pattern_count }
 
 // What following a list does. `added` and `revised` are in the list's order, and `retired` is in
 // the order of the variants' newest ids.
@@ -24,35 +25,112 @@ Changes is Shown {
 }
 
 pub fn follow(edit catalog: Catalog, variants: [Variant]) -> Changes fails LayoutError {
+  spec before = (old catalog).encodings
+  spec changed = unmatched(variants, before)
+
+  claim succeeds == can_follow(old catalog, variants)
+  claim if fails { identical(catalog, old catalog) }
+  claim catalog.word_bits == (old catalog).word_bits
+  claim if succeeds {
+    result.describe(old catalog, variants) and result.room.free_words == catalog.space.free_words
+  }
+
+  claim if succeeds {
+    catalog.encodings.size == before.size + changed.size and every at, variant in changed {
+      catalog.encodings[before.size + at].encodes(variant)
+        and not catalog.encodings[before.size + at].is_retired
+    }
+  }
+
+  claim if succeeds {
+    every id, encoding in before {
+      catalog.encodings[id].reads_like(encoding)
+        and catalog.encodings[id].is_retired
+          == (encoding.is_retired or not is_listed(encoding, variants))
+    }
+  }
+
   changes = preview(catalog, variants)
+  prove every encoding in before {
+    if not encoding.is_retired {
+      changes.retired.has(encoding.name) == not has_name(variants, encoding.name)
+    }
+  }
+
+  prove every encoding in before {
+    if not encoding.is_retired and has_name(variants, encoding.name) {
+      has_name(changed, encoding.name) == not is_listed(encoding, variants)
+    }
+  }
+
+  prove every name in changes.retired {
+    any encoding in before { encoding.name == name }
+  }
+
   catalog.add_versions(changed_variants(catalog, variants))
   catalog.retire_all(changes.retired)
   changes
 }
 
 pub fn preview(catalog: Catalog, variants: [Variant]) -> Changes fails LayoutError {
+  claim succeeds == can_follow(catalog, variants)
+  claim if succeeds { result.describe(catalog, variants) }
+
   listed = checked_names(catalog, variants)
   changed = changed_variants(catalog, variants)
   free_words = catalog.free_words_after(changed)
   names = changed.map(variant => variant.name)
+  proof filter_same(
+    catalog.encodings,
+    encoding => not encoding.is_retired and not listed.has(encoding.name),
+    encoding => not encoding.is_retired and not has_name(variants, encoding.name),
+  )
+
+  dropped =
+    catalog.encodings.filter(encoding => not encoding.is_retired and not listed.has(encoding.name))
+  prove identical(names, unmatched(variants, catalog.encodings).map(variant => variant.name))
+  prove identical(
+    dropped,
+    catalog.encodings.filter(
+      encoding => not encoding.is_retired and not has_name(variants, encoding.name)
+    ),
+  )
   Changes {
     added: names.filter(name => not catalog.ids.has(name)),
     revised: names.filter(name => catalog.ids.has(name)),
-    retired: catalog.encodings
-      .filter(encoding => not encoding.is_retired and not listed.has(encoding.name))
-      .map(encoding => encoding.name),
+    retired: dropped.map(encoding => encoding.name),
     room: Room.new(free_words, catalog.word_bits),
   }
 }
 
 // Returns the variants that need a new tag.
 fn changed_variants(catalog: Catalog, variants: [Variant]) -> List<Variant> {
+  proved require are_listable(variants, catalog)
+
+  claim identical(result, unmatched(variants, catalog.encodings)) and are_distinct(result)
+  claim every variant in result { not catalog.has_as_newest(variant) }
+
+  prove every variant in variants {
+    catalog.has_as_newest(variant) == is_matched(variant, catalog.encodings)
+  }
+
+  proof unmatched_are_distinct(variants, catalog.encodings)
   variants.filter(variant => not catalog.has_as_newest(variant))
 }
 
 fn checked_names(catalog: Catalog, variants: [Variant]) -> Set<Text> fails LayoutError {
+  claim succeeds == are_listable(variants, catalog)
+  claim if succeeds {
+    every name: Text { result.has(name) == has_name(variants, name) }
+  }
+
   var seen = Set<Text>()
-  for variant in variants {
+  for at, variant in variants {
+    invariant every i in 0..at { seen.has(variants[i].name) }
+    invariant every name in seen {
+      any i in 0..at { variants[i].name == name }
+    }
+
     if seen.has(variant.name) { fail :name_taken(variant.name) }
     if catalog.newest(variant.name)?.is_retired == true { fail :retired(variant.name) }
     if variant.repeated_field() is some(field) { fail :repeated_field(variant.name, field) }
@@ -60,4 +138,55 @@ fn checked_names(catalog: Catalog, variants: [Variant]) -> Set<Text> fails Layou
   }
 
   seen
+}
+
+// Whether a version that's in use has the variant's name and fields.
+pub spec fn is_matched(variant: Variant, encodings: [Encoding]) -> Bool {
+  any encoding in encodings { not encoding.is_retired and encoding.encodes(variant) }
+}
+
+pub spec fn is_listed(encoding: Encoding, variants: [Variant]) -> Bool {
+  any variant in variants { encoding.encodes(variant) }
+}
+
+pub spec fn unmatched(variants: [Variant], encodings: [Encoding]) -> [Variant] {
+  variants.filter(variant => not is_matched(variant, encodings))
+}
+
+// Whether no name or field is repeated, and no name is a retired variant's.
+spec fn are_listable(variants: [Variant], catalog: Catalog) -> Bool {
+  are_distinct(variants) and every variant in variants {
+    if catalog.ids.get(variant.name) is some(id) { not catalog.encodings[id].is_retired }
+  }
+}
+
+pub spec fn can_follow(catalog: Catalog, variants: [Variant]) -> Bool {
+  are_listable(variants, catalog)
+    and pattern_count(unmatched(variants, catalog.encodings)) <= catalog.space.free_words
+}
+
+// Whether these are the names, in order, and the room that following the list should report.
+pub spec fn Changes.describe(self, catalog: Catalog, variants: [Variant]) -> Bool {
+  changed = unmatched(variants, catalog.encodings)
+  names = changed.map(variant => variant.name)
+  dropped = catalog.encodings.filter(
+    encoding => not encoding.is_retired and not has_name(variants, encoding.name)
+  )
+  @added == names.filter(name => not catalog.ids.has(name))
+    and @revised == names.filter(name => catalog.ids.has(name))
+    and @retired == dropped.map(encoding => encoding.name)
+    and @room.free_words == catalog.space.free_words - pattern_count(changed)
+    and @room.total_words == 1 << catalog.word_bits
+}
+
+proof fn unmatched_are_distinct(variants: [Variant], encodings: [Encoding]) {
+  require are_distinct(variants)
+
+  claim are_distinct(unmatched(variants, encodings))
+
+  if variants.last() is some(last) {
+    others = variants[..variants.size - 1]
+    unmatched_are_distinct(others, encodings)
+    prove every variant in unmatched(others, encodings) { variant.name != last.name }
+  }
 }

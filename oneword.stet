@@ -8,16 +8,23 @@ pub module
 must only panic explicitly
 
 import ./block
-import ./catalog { Catalog, are_new }
+import ./catalog { are_new }
 import ./continuity
 import ./encoding
-import ./following
+import ./following { can_follow, is_listed, unmatched }
 import ./index { Index }
 import ./room
 import ./saving
 import ./slot
 import ./upgrading
 import ./variant { pattern_count }
+import ./space
+
+pub type Block = block.Block
+
+pub type Space = space.Space
+
+pub type Catalog = catalog.Catalog
 
 pub type Bits = block.Bits
 pub type WordBits = catalog.WordBits
@@ -137,6 +144,31 @@ pub fn Layout.extend(edit self, add: [Variant] = [], retire: [Text] = []) -> Roo
 // gets a new version, and one that isn't listed is retired for good. If it fails, the layout is as
 // it was.
 pub fn Layout.follow(edit self, variants: [Variant]) -> Changes fails LayoutError {
+  spec before = (old self).encodings()
+  spec changed = unmatched(variants, before)
+
+  claim never panics
+  claim terminates
+  claim succeeds == can_follow(old @catalog, variants)
+  claim if fails { identical(self, old self) }
+  claim @word_bits() == (old self).word_bits()
+  claim if succeeds {
+    result.describe(old @catalog, variants) and result.room == @room()
+  }
+
+  claim if succeeds {
+    @encodings().size == before.size + changed.size and every at, each in changed {
+      @encodings()[before.size + at].encodes(each) and not @encodings()[before.size + at].is_retired
+    }
+  }
+
+  claim if succeeds {
+    every id, each in before {
+      @encodings()[id].reads_like(each)
+        and @encodings()[id].is_retired == (each.is_retired or not is_listed(each, variants))
+    }
+  }
+
   first_new = @catalog.encodings.size
   changes = following.follow(edit @catalog, variants)
   @index.extend(@catalog.encodings, first_new)
@@ -145,6 +177,11 @@ pub fn Layout.follow(edit self, variants: [Variant]) -> Changes fails LayoutErro
 
 // Returns or fails as `follow` would, without changing the layout.
 pub fn Layout.preview(self, variants: [Variant]) -> Changes fails LayoutError {
+  claim never panics
+  claim terminates
+  claim succeeds == can_follow(@catalog, variants)
+  claim if succeeds { result.describe(@catalog, variants) }
+
   following.preview(@catalog, variants)
 }
 

@@ -1,8 +1,14 @@
 // Laws about several calls. This file is only here for its proofs, and users can't import it.
 
-import ./catalog { listed_variants_fit, variants_fix_the_layout }
-import ./encoding { fields_fix_the_word }
+import ./catalog {
+  fields_fix_the_tags, listed_variants_fit, names_fix_the_versions, next_version_differs,
+  variants_fix_the_layout,
+}
+import ./continuity { retired_ids_stay }
+import ./encoding { Encoding, fields_fix_the_slots, fields_fix_the_word }
+import ./following { is_listed, is_matched, unmatched }
 import ./oneword { Field, Id, Layout, LoadError, Variant }
+import ./variant { are_distinct, pattern_count }
 
 // What's packed unpacks as the same variant, with the same values.
 pub fn unpack_undoes_pack(layout: Layout, id: Id, values: [u64]) -> Bool {
@@ -20,15 +26,17 @@ pub fn unpack_undoes_pack_by_name(layout: Layout, name: Str, values: [u64]) -> B
   layout.unpack(word) is some(value) and value.name() == name and value.fields() == values
 }
 
-// A word that unpacks packs back to itself, unless its variant is retired.
+// A word that unpacks packs back to itself, unless it's of an older version or a retired variant.
 pub fn pack_undoes_unpack(layout: Layout, word: u64) -> Bool {
   claim result
 
   value = layout.unpack(word) else return true
   values = value.fields()
-  packed = layout.pack(value.name(), values) catch _ { return value.is_retired() }
+  packed = layout.pack_id(value.id, values) catch _ { return value.is_retired() }
+  by_name = layout.pack(value.name(), values) catch _ { return false }
   proof fields_fix_the_word(value.encoding, packed, word, values)
-  packed == word
+  proof fields_fix_the_word(value.encoding, by_name, word, values)
+  packed == word and by_name == word
 }
 
 // No word is two variants, or two values of one.
@@ -57,9 +65,12 @@ pub fn load_undoes_save(layout: Layout) -> Bool {
 }
 
 // What can happen to a layout over a program's life. `next_release` saves it and loads the text.
-pub type Step = extend(add: List<Variant>, retire: List<Text>) | next_release
+pub type Step =
+  | extend(add: List<Variant>, retire: List<Text>)
+  | follow(List<Variant>)
+  | next_release
 
-// A refused extension is ignored, but a refused load would break the laws below.
+// A refused extension or list is ignored, but a refused load would break the laws below.
 fn take_step(edit layout: Layout, step: Step) fails LoadError {
   spec before = (old layout).encodings()
 
@@ -70,13 +81,18 @@ fn take_step(edit layout: Layout, step: Step) fails LoadError {
       and (layout.encodings()[id].is_retired or not each.is_retired)
   }
 
+  claim layout.continues(old layout)
+
   match step {
     :extend(add, retire) => _ = layout.extend(add, retire) catch _ { return }
+    :follow(variants) => _ = layout.follow(variants) catch _ { return }
     :next_release => layout = Layout.load(layout.save())
   }
+
+  proof retired_ids_stay(layout.catalog, (old layout).catalog)
 }
 
-// A word keeps its variant and its values through any run of extensions and releases.
+// A word keeps its variant, version and values through any run of extensions, lists and releases.
 pub fn words_keep_their_meaning(take layout: Layout, word: u64, steps: [Step]) -> Bool {
   claim result
 
@@ -93,6 +109,7 @@ pub fn words_keep_their_meaning(take layout: Layout, word: u64, steps: [Step]) -
   layout.unpack(word) is some(value)
     and value.id == meant.id
     and value.name() == meant.name()
+    and value.version() == meant.version()
     and value.encoding.slots == meant.encoding.slots
     and value.fields() == meant.fields()
 }
@@ -131,6 +148,7 @@ pub fn checked_words_keep_their_meaning(later: Layout, earlier: Layout, word: u6
   later.unpack(word) is some(value)
     and value.id == meant.id
     and value.name() == meant.name()
+    and value.version() == meant.version()
     and value.encoding.slots == meant.encoding.slots
     and value.fields() == meant.fields()
 }
@@ -161,12 +179,14 @@ pub fn checked_retired_words_never_return(
   packed != word
 }
 
-// Any run of extensions and releases passes the check.
+// Any run of extensions, lists and releases passes the check.
 pub fn extensions_pass_the_check(earlier: Layout, steps: [Step]) -> Bool {
   claim result
 
   var later = copy earlier
   for step in steps {
+    invariant later.continues(earlier)
+
     take_step(edit later, step) catch _ { return false }
   }
 
@@ -174,28 +194,120 @@ pub fn extensions_pass_the_check(earlier: Layout, steps: [Step]) -> Bool {
   true
 }
 
-// Nothing else passes. If the check does, two extensions turn the earlier layout into the later.
+// Nothing else passes. If the check does, a list for each new version and then one extension turn
+// the earlier layout into the later.
 pub fn only_extensions_pass_the_check(later: Layout, take earlier: Layout) -> Bool {
   claim result
 
   later.check_continues(earlier) catch _ { return true }
-  variants = later.encodings()
-    .map(each => Variant(each.name, each.slots.map(slot => Field(slot.name, slot.bits))))
-  first_new = earlier.encodings().size
+  while earlier.encodings().size < later.encodings().size {
+    invariant later.continues(earlier)
+    decreases later.encodings().size - earlier.encodings().size
 
-  // All the variants fit, and the first ones use just the earlier layout's words, so the rest fit
-  // in its room.
-  prove earlier.catalog.lists(variants[..first_new])
-  proof listed_variants_fit(later.catalog, variants)
-  prove every id in 0..first_new {
-    earlier.encodings()[id].payload_bits() == variants[id].fields.sum(field => field.bits)
+    add_next_version(edit earlier, later) catch _ { return false }
   }
 
-  _ = earlier.extend(add: variants[first_new..]) catch _ { return false }
-  retired = later.encodings().filter(each => each.is_retired).map(each => each.name)
+  retired = later.encodings().map(each => each.name).filter(name => not later.is_in_use(name))
+  prove every each in later.encodings() { retired.has(each.name) == not later.is_in_use(each.name) }
   _ = earlier.extend(retire: retired) catch _ { return false }
-  proof variants_fix_the_layout(earlier.catalog, later.catalog, variants)
+  prove every id, each in later.encodings() {
+    earlier.encodings()[id].is_retired == each.is_retired
+  }
+
   earlier.word_bits() == later.word_bits()
     and earlier.encodings() == later.encodings()
     and earlier.room() == later.room()
+}
+
+// Follows a list that gives the layout the first of the later one's versions that it lacks.
+fn add_next_version(edit layout: Layout, later: Layout) {
+  proved require later.continues(layout) and layout.encodings().size < later.encodings().size
+
+  claim succeeds and later.continues(layout)
+  claim layout.encodings().size == (old layout).encodings().size + 1
+
+  id = layout.encodings().size
+  all = later.encodings().map(variant_of)
+  next = all[id]
+  prove later.catalog.lists(all) and layout.catalog.lists(all[..id])
+  proof next_version_differs(later.catalog, layout.catalog, all)
+
+  // All the versions fit, and the first ones use just this layout's words, so the next fits in its
+  // room.
+  proof listed_variants_fit(later.catalog, all)
+  proof listed_variants_fit(layout.catalog, all[..id])
+  prove pattern_count(all)
+    == pattern_count(all[..id]) + pattern_count([next]) + pattern_count(all[id + 1..])
+
+  follow_with(edit layout, next)
+  prove layout.catalog.lists(all[..id + 1])
+  proof fields_fix_the_slots(layout.encodings()[id], later.encodings()[id], next)
+  proof fields_fix_the_tags(layout.catalog, later.catalog, id + 1)
+  proof names_fix_the_versions(layout.catalog, later.catalog, id + 1)
+  prove every name, newest in layout.catalog.ids {
+    newest == id or (name != next.name and (old layout).catalog.ids.get(name) == newest)
+  }
+}
+
+// Follows a list of one new version and all the other variants in use.
+fn follow_with(edit layout: Layout, next: Variant) {
+  proved require next.has_distinct_fields() and not layout.catalog.has_as_newest(next)
+  proved require layout.id_of(next.name) is none or layout.is_in_use(next.name)
+  proved require pattern_count([next]) <= layout.room().free_words
+
+  spec before = (old layout).encodings()
+
+  claim succeeds and layout.word_bits() == (old layout).word_bits()
+  claim layout.encodings().size == before.size + 1
+  claim layout.encodings()[before.size].encodes(next)
+    and not layout.encodings()[before.size].is_retired
+  claim every id, each in before {
+    layout.encodings()[id].reads_like(each)
+      and layout.encodings()[id].is_retired == (each.is_retired or each.name == next.name)
+  }
+
+  others = others_in_use(layout, next.name)
+  proof filter_none(others, variant => not is_matched(variant, before))
+  variants = others + [next]
+  prove not is_matched(next, before)
+  prove identical(unmatched(variants, before), [next])
+  prove every each in before {
+    each.is_retired or is_listed(each, variants) == (each.name != next.name)
+  }
+
+  prove are_distinct(variants)
+  _ = layout.follow(variants)
+}
+
+fn others_in_use(layout: Layout, name: Text) -> List<Variant> {
+  claim are_distinct(result)
+  claim every variant in result {
+    variant.name != name and is_matched(variant, layout.encodings())
+  }
+
+  claim every each in layout.encodings() {
+    each.is_retired or each.name == name or is_listed(each, result)
+  }
+
+  var variants = List<Variant>()
+  for id, each in layout.encodings() {
+    invariant are_distinct(variants) and variants.size <= id
+    invariant every variant in variants {
+      variant.name != name and is_matched(variant, layout.encodings()[..id])
+    }
+
+    invariant every done in layout.encodings()[..id] {
+      done.is_retired or done.name == name or is_listed(done, variants)
+    }
+
+    if not each.is_retired and each.name != name { variants.push(variant_of(each)) }
+  }
+
+  variants
+}
+
+fn variant_of(encoding: Encoding) -> Variant {
+  claim encoding.encodes(result) and result.has_distinct_fields()
+
+  Variant(encoding.name, encoding.slots.map(slot => Field(slot.name, slot.bits)))
 }

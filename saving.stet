@@ -9,7 +9,8 @@ import json { Json }
 
 import ./block { Bits }
 import ./catalog {
-  Catalog, LayoutError, WordBits, are_new, listed_variants_fit, variants_fix_the_layout,
+  Catalog, LayoutError, WordBits, listed_variants_fit, next_version_differs,
+  variants_fix_the_layout, versions_rise,
 }
 import ./encoding { Encoding, binary_digits }
 import ./variant { Field, Variant, pattern_count }
@@ -99,16 +100,29 @@ fn rebuild(saved: SavedLayout) -> Catalog fails LoadError {
 
   prove every original: Catalog {
     if saved.describes(original) {
-      are_new(variants, []) and pattern_count(variants) <= 1 << saved.word_bits
+      are_well_named(saved.variants, variants) and pattern_count(variants) <= 1 << saved.word_bits
     }
   } by {
-    if saved.describes(original) { listed_variants_fit(original, variants) }
+    if saved.describes(original) {
+      listed_variants_fit(original, variants)
+      versions_rise(original)
+    }
   }
 
   var catalog = Catalog.new(saved.word_bits)
   check_names(saved.variants, variants) catch e { fail :impossible(e) }
   _ = catalog.free_words_after(variants) catch e { fail :impossible(e) }
-  for variant in variants {
+  for id, variant in variants {
+    invariant catalog.word_bits == saved.word_bits and catalog.lists(variants[..id])
+    invariant catalog.space.free_words == (1 << saved.word_bits) - pattern_count(variants[..id])
+    invariant every _, newest in catalog.ids { not catalog.encodings[newest].is_retired }
+
+    prove every original: Catalog {
+      if saved.describes(original) { not catalog.has_as_newest(variant) }
+    } by {
+      if saved.describes(original) { next_version_differs(original, catalog, variants) }
+    }
+
     // No list could have made such a version, and `check_continues` relies on there being none.
     if catalog.has_as_newest(variant) { fail :wrong_versions(variant.name) }
     catalog.add_version(variant)
@@ -121,10 +135,20 @@ fn rebuild(saved: SavedLayout) -> Catalog fails LoadError {
     if saved.describes(original) { variants_fix_the_layout(added, original, variants) }
   }
 
+  prove every original: Catalog {
+    if saved.describes(original) {
+      every id, encoding in added.encodings {
+        if encoding.is_retired { original.encodings[id].is_retired }
+      }
+    }
+  }
+
   for id, variant in saved.variants {
     invariant catalog.reads_like(added)
     invariant every i in 0..id { saved.variants[i].describes(catalog.encodings[i]) }
-    invariant every i in id..variants.size { not catalog.encodings[i].is_retired }
+    invariant every i in id..variants.size {
+      catalog.encodings[i].is_retired == added.encodings[i].is_retired
+    }
 
     // An older version is retired already, and its name means the newest.
     if variant.is_retired and not catalog.encodings[id].is_retired { catalog.retire(variant.name) }
@@ -147,8 +171,15 @@ fn rebuild(saved: SavedLayout) -> Catalog fails LoadError {
 fn check_names(saved: [SavedVariant], variants: [Variant]) fails LayoutError {
   proved require saved.size == variants.size
 
+  claim succeeds == are_well_named(saved, variants)
+
   var seen = Set<Text>()
   for id, variant in variants {
+    invariant every i in 0..id { seen.has(variants[i].name) }
+    invariant every name in seen {
+      any i in 0..id { variants[i].name == name }
+    }
+
     if saved[id].version is none and seen.has(variant.name) { fail :name_taken(variant.name) }
     if variant.repeated_field() is some(field) { fail :repeated_field(variant.name, field) }
     seen.add(variant.name)
@@ -173,6 +204,13 @@ fn saved_variant(encoding: Encoding) -> SavedVariant {
 
 fn listed_variant(saved: SavedVariant) -> Variant {
   Variant(saved.name, saved.fields.map(field => Field(field.name, field.bits)))
+}
+
+spec fn are_well_named(saved: [SavedVariant], variants: [Variant]) -> Bool {
+  saved.size == variants.size and every j, variant in variants {
+    variant.has_distinct_fields()
+      and (saved[j].version is not none or every i in 0..j { variants[i].name != variant.name })
+  }
 }
 
 // Whether the text is JSON for a SavedLayout that matches the catalog in every member.

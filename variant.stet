@@ -43,6 +43,17 @@ pub spec fn Variant.has_distinct_fields(self) -> Bool {
   }
 }
 
+// Whether no two of the variants have one name, and no variant has two fields of one name.
+pub spec fn are_distinct(variants: [Variant]) -> Bool {
+  every j, variant in variants {
+    variant.has_distinct_fields() and every i in 0..j { variants[i].name != variant.name }
+  }
+}
+
+pub spec fn has_name(variants: [Variant], name: Text) -> Bool {
+  any variant in variants { variant.name == name }
+}
+
 // How many bit patterns the variants' fields have between them.
 pub spec fn pattern_count(variants: [Variant]) -> Int {
   claim result >= 0
