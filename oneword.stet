@@ -11,12 +11,12 @@ import ./block
 import ./catalog { are_new }
 import ./continuity
 import ./encoding
-import ./following { can_follow, is_listed, unmatched }
+import ./following { can_follow, is_listed, is_matched, unmatched }
 import ./index { Index }
 import ./room
 import ./saving
 import ./slot
-import ./upgrading
+import ./upgrading { has_same_values, loses_nothing }
 import ./variant { pattern_count }
 import ./space
 
@@ -210,7 +210,9 @@ pub fn Layout.encodings(self) -> [Encoding] { @catalog.encodings }
 // Returns the id of the variant's newest version.
 pub fn Layout.id_of(self, name: Str) -> Id? {
   claim if result is some(id) {
-    0 <= id < @encodings().size and @encodings()[id].name == name
+    0 <= id < @encodings().size
+      and @encodings()[id].name == name
+      and every each in @encodings()[id + 1..] { each.name != name }
   } else {
     every each in @encodings() { each.name != name }
   }
@@ -270,6 +272,26 @@ pub fn Layout.unpack(self, word: u64) -> Value? {
 // Brings a stored word up to date, as a word of its variant's newest version. Fields are matched by
 // name, whatever versions came between, and a new field is 0. It fails rather than lose a value.
 pub fn Layout.upgrade(self, word: u64) -> u64 fails UpgradeError {
+  claim never panics
+  claim terminates
+  claim succeeds == any older in @encodings() {
+    older.owns(word) and any newest in @encodings() {
+      newest.name == older.name and not newest.is_retired and loses_nothing(word, older, newest)
+    }
+  }
+
+  claim every older in @encodings() {
+    if succeeds and older.owns(word) {
+      @id_of(older.name) is some(id)
+        and @encodings()[id].owns(result)
+        and has_same_values(word, older, result, @encodings()[id])
+    }
+  }
+
+  claim every each in @encodings() {
+    if each.owns(word) and not each.is_retired { succeeds and result == word }
+  }
+
   value = @unpack(word) else fail :unknown_word(word)
   if not value.is_retired() { return word }
 
@@ -289,6 +311,12 @@ pub spec fn Layout.is_same_as(self, other: Layout) -> Bool { @catalog.is_same_as
 // that was retired still is, and no retired variant has gained a version.
 pub spec fn Layout.continues(self, earlier: Layout) -> Bool {
   continuity.continues(@catalog, earlier.catalog)
+}
+
+// Whether the variants in use are just those listed, with the listed fields.
+pub spec fn Layout.matches(self, variants: [Variant]) -> Bool {
+  (every each in variants { is_matched(each, @encodings()) })
+    and every each in @encodings() { each.is_retired or is_listed(each, variants) }
 }
 
 // Returns the variant's name.

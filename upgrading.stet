@@ -20,8 +20,30 @@ UpgradeError is Shown {
 pub fn convert(word: u64, older: Encoding, newest: Encoding) -> u64 fails UpgradeError {
   proved require not newest.is_retired
 
+  claim succeeds == loses_nothing(word, older, newest)
+  claim if succeeds {
+    newest.owns(result) and has_same_values(word, older, result, newest)
+  }
+
   var values = List.filled(newest.slots.size, u64(0))
-  for slot in older.slots {
+  for at, slot in older.slots {
+    invariant newest.accepts(values)
+    invariant every i in 0..at {
+      older.slots[i].value_in(word) == 0 or any to in newest.slots {
+        to.name == older.slots[i].name and older.slots[i].value_in(word) < 1 << to.bits
+      }
+    }
+
+    invariant every j, to in newest.slots {
+      every i in 0..at {
+        older.slots[i].name != to.name or values[j] == older.slots[i].value_in(word)
+      }
+    }
+
+    invariant every j, to in newest.slots {
+      values[j] == 0 or any i in 0..at { older.slots[i].name == to.name }
+    }
+
     // A 0 can't be lost. At most 64 fields hold anything else, so there are few searches.
     value = slot.read_from(word)
     if value == 0 { continue }
@@ -32,4 +54,21 @@ pub fn convert(word: u64, older: Encoding, newest: Encoding) -> u64 fails Upgrad
   }
 
   newest.pack(values) catch _ { panic("each value fits its field") }
+}
+
+// Whether each of the word's values is 0, or fits the newest version's field of that name.
+pub spec fn loses_nothing(word: u64, older: Encoding, newest: Encoding) -> Bool {
+  every from in older.slots {
+    from.value_in(word) == 0
+      or any to in newest.slots { to.name == from.name and from.value_in(word) < 1 << to.bits }
+  }
+}
+
+// Whether the fields that the two share hold the same values, and the new ones hold 0.
+pub spec fn has_same_values(word: u64, older: Encoding, upgraded: u64, newest: Encoding) -> Bool {
+  every to in newest.slots {
+    (every from in older.slots {
+      from.name != to.name or to.value_in(upgraded) == from.value_in(word)
+    }) and (to.value_in(upgraded) == 0 or any from in older.slots { from.name == to.name })
+  }
 }
