@@ -170,29 +170,37 @@ The check allows new variants, new retirements and new versions of the variants 
 These hold for every word width, list of variants, word and text. The claims are in oneword.stet and proved.stet, and on the types in catalog.stet, encoding.stet and slot.stet.
 
 Words:
-- No word belongs to two variants, and `unpack` finds the variant whenever there is one.
-- `pack` succeeds exactly when the variant exists, isn't retired, and is given one value that fits for each field. The word fits the layout's width, and unpacks as that variant with those values.
-- A word that unpacks packs back to itself, unless its variant is retired.
+- No word belongs to two variants, or to two versions of one, and `unpack` finds the version whenever there is one.
+- `pack` succeeds exactly when the variant exists, isn't retired, and is given one value that fits for each field of its newest version. The word fits the layout's width, and unpacks as that version with those values.
+- A word that unpacks packs back to itself, unless it's of an older version or a retired variant.
 - A variant's tag takes the highest bits, and its fields fill the rest in their listed order. `tag_digits()` is that tag in binary, with `tag_bits` digits.
 - `field_at` returns the number in that field's bits, and so does `(word & mask) >> shift`. `field(name)` returns the field of that name, and none only if there isn't one.
 
 Layouts:
 - `Layout.new` and `extend` succeed exactly when the bit patterns fit in the free words, no variant's name is used twice, no variant has two fields of one name, and each name to retire was in the layout. Each new variant has the fields that were listed. A refused extension changes nothing.
-- Each variant gets the lowest tag of its length that the variants before it left free.
+- Each version gets the lowest tag of its length that those before it left free.
 - `extend` retires just the variants that it's asked to.
 - The free words that are reported are those that no variant uses, retired or not, and `widest_payload` and `variants_of` are exact for that number.
 
+Lists and versions:
+- `follow` succeeds exactly when no name or field is repeated, no listed variant is retired, and the added and revised variants fit in the free words. Those get the next ids, in the list's order. A refused list changes nothing.
+- After a list is followed, the variants in use are exactly those listed, with the listed fields. Following them again, in any order, succeeds and changes nothing.
+- The report has just the names that were added, revised and retired, in the orders given above, and the room that's left.
+- `preview` gives the same report, and is refused just when `follow` would be. It reports no changes exactly when the list has just the variants in use, once each, with their fields.
+- A variant's versions count up from 1, each has other fields than the one before it, and all but the newest are retired. `id_of` gives the newest, and `is_in_use` is true exactly when there is one and it isn't retired.
+- `upgrade` succeeds exactly when the word's variant is in use and no value would be lost. It gives a word of the newest version, with the same value in each field that the two share, and 0 in each new one. A word that's up to date comes back unchanged.
+
 From one release of your program to the next:
-- What `save` returns always loads, with the same width, room, ids, names, tags and fields, and the same variants retired.
+- What `save` returns always loads, with the same width, room, ids, names, versions, tags and fields, and the same ones retired.
 - If any text loads, even a damaged one, the layout is just what that text says, and all of these proofs hold for it.
-- After any run of extensions, saves and loads, an old word unpacks as the same variant with the same values, and no word of a retired variant is ever packed again, by any variant.
+- After any run of extensions, followed lists, saves and loads, an old word unpacks with the same name, version, fields and values, and no word of a retired variant or an older version is ever packed again, by any variant.
 
 The check:
-- `check_continues` passes exactly when the word is as wide, each earlier variant has the same id, name, tag and fields, and each that was retired still is.
-- If it passes, every word that the earlier layout unpacks has the same variant and values in the later one. No word of a variant that was retired is packed again, by the later layout or any that's made from it.
-- A layout that was made from another by any run of extensions, saves and loads always passes. And if a layout passes, extensions could have made it from the earlier one.
+- `check_continues` passes exactly when the word is as wide, each earlier version has the same id, name, number, tag and fields, each that was retired still is, and no retired variant has gained a version.
+- If it passes, every word that the earlier layout unpacks has the same variant, version and values in the later one. No word of a variant or version that was retired is packed again, by the later layout or any that's made from it.
+- A layout that was made from another by any run of extensions, followed lists, saves and loads always passes. And if a layout passes, extending and following lists could have made it from the earlier one.
 
-`Layout.new`, `extend`, `save`, `load`, `check_continues`, `pack`, `pack_id` and `unpack` always end, and never panic. `unpack` allocates nothing.
+`Layout.new`, `extend`, `follow`, `preview`, `save`, `load`, `check_continues`, `pack`, `pack_id`, `unpack` and `upgrade` always end, and never panic. `unpack` allocates nothing.
 
 ### Where the proofs stop
 - They cover a text that this version of the package saved, and that reaches `load` unchanged. Storing it is up to you.
@@ -201,16 +209,20 @@ The check:
 - `field_at` checks its position as it runs, and panics if the variant has no such field.
 
 ## What's only tested
-- That files from an earlier version of this package still load, and that the JSON keeps its member names and its spacing. The tests pin saved layouts of 8, 32 and 64 bits, and the meaning of some of their words.
-- Which error a refusal gives, including which reason and variant a failed check names, and the text of each error and of a `Room`.
+- That files from an earlier version of this package still load, and that the JSON keeps its member names and its spacing. The tests pin saved layouts of 8, 32 and 64 bits, one of 16 bits with a revised variant, and the meaning of some of their words.
+- Which error a refusal gives, including which reason and variant a failed check names, which field and value `upgrade` names, and that `preview` gives the same error as `follow`.
+- The text of each error, of a `Room` and of `Changes`.
 - That a file with one wrong byte is refused, or else differs only in a name. One file is tried, with ten wrong bytes at each position.
-- That the first two programs above don't replace a saved layout, or lose an extension when two run at once, and that the third fails with the reason.
+- That the first two programs above don't replace a saved layout, or lose an extension when two run at once, and that the third fails with the reason. That the fourth can be run twice, even at once, and that the fifth fails until it has been.
 - That 16,384 variants take at most 50 times as long to add and retire in small calls as in one.
 - That `check_continues` takes less time than loading its two layouts, with up to 65,536 variants or fields.
+- That following a list and upgrading a word of each revised variant take at most 50 times as long as making the layout, with 262,144 variants or 65,536 fields.
 
 The tests also compare the package with a plain model, which chooses its own tags and reads words as strings of digits.
 
 ## Speed
 bench/main.stet times the calls. With up to 256 variants of three fields, `pack_id` takes about 5 ns, `pack` 25 ns, and `unpack` with three field reads 10 to 25 ns. `unpack` is a binary search, and takes about 250 ns with a million variants, which take about a second to lay out and three to load. `check_continues` reads each earlier variant once, and takes about 60 ms for that million.
+
+`follow` and `preview` go through the whole list and every version in the layout. Revising a million variants takes about two seconds, and finding no changes in them about half a second. With up to 256 variants, `upgrade` takes under 100 ns for an older version's word, and allocates one list for it.
 
 Adding 65,536 variants one call at a time takes 25 to 350 ms. Each moves the index entries of the variants whose tags are higher, so in the worst order that time still grows with the square of their number. Add more than that in one call.
