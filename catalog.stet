@@ -152,8 +152,6 @@ pub fn Catalog.retire_all(edit self, names: [Text]) {
   }
 
   for at, name in names {
-    invariant @word_bits == old @word_bits and @space == old @space and identical(@ids, old @ids)
-    invariant @encodings.size == before.size
     invariant every id, each in @encodings {
       each.reads_like(before[id])
         and each.is_retired == (before[id].is_retired or names[..at].has(each.name))
@@ -246,6 +244,7 @@ spec fn is_unused(block: Block, encodings: [Encoding], count: Int) -> Bool {
   every id, encoding in encodings { id >= count or encoding.block.is_apart_from(block) }
 }
 
+// Whether a name's versions rise with their ids, and each but the first revises an earlier one.
 spec fn versions_are_in_turn(encodings: [Encoding]) -> Bool {
   opaque
 
@@ -288,16 +287,9 @@ proof fn adding_keeps_the_versions(before: Catalog, after: [Encoding]) {
   claim versions_are_in_turn(after)
 
   versions_rise(before)
-  prove every encoding in before.encodings {
-    encoding.name != added.name or encoding.version < added.version
-  }
-
-  prove every j in 0..before.encodings.size {
-    after[j].version == 1 or any i in 0..j { after[j].revises(after[i]) }
-  }
 }
 
-// A version only repeats a name if it isn't the first.
+// Of two versions of a name, the one with the higher id has the higher number.
 pub proof fn versions_rise(catalog: Catalog) {
   claim every j, later in catalog.encodings {
     every i in 0..j {

@@ -38,7 +38,6 @@ pub fn pack_undoes_unpack(layout: Layout, word: u64) -> Bool {
   packed = layout.pack_id(value.id, values) catch _ { return value.is_retired() }
   by_name = layout.pack(value.name(), values) catch _ { return false }
   proof fields_fix_the_word(value.encoding, packed, word, values)
-  proof fields_fix_the_word(value.encoding, by_name, word, values)
   packed == word and by_name == word
 }
 
@@ -383,13 +382,8 @@ fn others_in_use(layout: Layout, name: Text) -> List<Variant> {
 
   var variants = List<Variant>()
   for id, each in layout.encodings() {
-    invariant are_distinct(variants) and variants.size <= id
     invariant every variant in variants {
       variant.name != name and is_matched(variant, layout.encodings()[..id])
-    }
-
-    invariant every done in layout.encodings()[..id] {
-      done.is_retired or done.name == name or is_listed(done, variants)
     }
 
     if not each.is_retired and each.name != name { variants.push(variant_of(each)) }

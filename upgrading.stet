@@ -27,13 +27,8 @@ pub fn convert(word: u64, older: Encoding, newest: Encoding) -> u64 fails Upgrad
 
   var values = List.filled(newest.slots.size, u64(0))
   for at, slot in older.slots {
+    // Each value so far is in the field of its name, and the other fields are still 0.
     invariant newest.accepts(values)
-    invariant every i in 0..at {
-      older.slots[i].value_in(word) == 0 or any to in newest.slots {
-        to.name == older.slots[i].name and older.slots[i].value_in(word) < 1 << to.bits
-      }
-    }
-
     invariant every j, to in newest.slots {
       every i in 0..at {
         older.slots[i].name != to.name or values[j] == older.slots[i].value_in(word)
