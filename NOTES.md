@@ -1,7 +1,9 @@
 # Notes
 
 ## Open questions about the spec
-None.
+- **What should a rename do when an older version already has the new name?** The ticket's four refusals only look at the newest version. Two more are needed for rule 7, since the saved layout wouldn't load. Renaming y to x is refused after move (x 4, y 4) became move (y 4), as version 1 would have two fields named x. It's also refused after move (x 4) became move (y 4), as two versions in a row would be the same, and letting that load would break rule 9. So a rename can't undo one that was made by following a list.
+- **Should every such rename be refused?** The others break no rule, so they're allowed. After move (x 4) became move (y 5), renaming y to x makes the two one field: `upgrade` carries over an old x that it used to refuse, and a later rename of x changes both versions.
+- **How is a release checked if it refuses the same rename?** That matters when it has the field only in an older version, and a later list brought the field back. The check then says that the fields differ, so it has to be run before the rename.
 
 ## Rules that always hold
 1. No word is read as two variants.
@@ -15,6 +17,7 @@ None.
 9. A layout that I made from another by any run of extensions, followed lists, saves and loads passes that check, and no other layout does.
 10. Bringing a word up to date never loses or changes a value. It gives a word of the newest version with the same value in each field that the two share, or it refuses.
 11. After a list is followed, the variants in use are exactly those listed, with the listed fields, and following it again changes nothing.
+12. After a field is renamed, every word unpacks with the same variant, version and values, in the same order, and the room is the same. A refused rename changes nothing.
 
 ## Other rules
 - Variants get their tags in the order that they're listed, each the lowest tag of its length that's still free. Loading repeats that, so changing how tags are chosen would break rule 7.
@@ -27,6 +30,7 @@ None.
 - When a retired variant has gained a version, the check finds that at the variant's newest id in the earlier layout. It does so even if the variant has been retired again.
 - A saved variant has a `version` member from version 2 on. A name that's repeated without one is refused as taken.
 - A file is refused if its versions don't count up from 1, or if a version has the same fields as the one before it, since no list could have made that.
+- If a rename clashes with several older versions, it's refused for the first clash that's met, going from the oldest version to the newest.
 - A word with bits set above the layout's width isn't unpacked.
 - A saved layout with a member that this release doesn't know is refused.
 - A saved layout has no checksum, so an edit that leaves it consistent still loads. Only the check against an earlier layout catches it.
