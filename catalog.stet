@@ -176,6 +176,13 @@ pub fn Catalog.retire(edit self, name: Text) {
   proof retiring_keeps_the_versions(old @encodings, @encodings)
 }
 
+// Renames the field in each of the variant's versions that has it.
+pub fn Catalog.rename_field(edit self, name: Str, field: Str, new_name: Str) {
+  for edit encoding in @encodings {
+    if encoding.name == name { encoding.rename_field(field, new_name) }
+  }
+}
+
 fn Catalog.check_names(self, variants: [Variant]) fails LayoutError {
   claim succeeds == are_new(variants, @encodings)
 

@@ -77,6 +77,13 @@ internal fn Encoding.new(
 
 internal fn Encoding.retire(edit self) { @is_retired = true }
 
+// Does nothing if this version has no such field.
+internal fn Encoding.rename_field(edit self, field: Str, new_name: Str) {
+  if @slots.find_where(slot => slot.name == field) is some(at) { @slots[at].rename(new_name) }
+}
+
+internal fn Encoding.has_field(self, name: Str) -> Bool { @slots.any(slot => slot.name == name) }
+
 // Returns whether the fields have the same names, order and widths as these.
 internal fn Encoding.has_fields(self, fields: [Field]) -> Bool {
   @slots.size == fields.size and every at, slot in @slots {

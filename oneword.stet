@@ -13,6 +13,7 @@ import ./continuity
 import ./encoding
 import ./following { can_follow, is_listed, is_matched, unmatched }
 import ./index { Index }
+import ./renaming
 import ./room
 import ./saving
 import ./slot
@@ -39,6 +40,7 @@ pub type PackError = encoding.PackError
 pub type LoadError = saving.LoadError
 pub type ContinuityError = continuity.ContinuityError
 pub type UpgradeError = upgrading.UpgradeError
+pub type RenameError = renaming.RenameError
 
 // A version's position among all that the layout was given, counting from 0. It never changes.
 pub type Id = Int
@@ -183,6 +185,12 @@ pub fn Layout.preview(self, variants: [Variant]) -> Changes fails LayoutError {
   claim if succeeds { result.describe(@catalog, variants) }
 
   following.preview(@catalog, variants)
+}
+
+// Gives a field a new name in every version of the named variant that has it. No version is made,
+// and no bit moves. If it fails, the layout is as it was.
+pub fn Layout.rename_field(edit self, name: Str, field: Str, new_name: Str) fails RenameError {
+  renaming.rename(edit @catalog, name, field, new_name)
 }
 
 // Fails unless extending and following lists could have made this layout from the earlier one. A

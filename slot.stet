@@ -30,6 +30,8 @@ internal fn Slot.new(field: Field, bits_below: Bits) -> Slot {
   Slot { name: field.name, bits: field.bits, shift, mask: max_value <<% shift, max_value }
 }
 
+internal fn Slot.rename(edit self, name: Str) { @name = name }
+
 internal fn Slot.read_from(self, word: u64) -> u64 {
   claim result == @value_in(word)
 

@@ -2,7 +2,7 @@
 // and numbers in it are checked too.
 
 import oneword { Field, Layout, Variant }
-import ./samples { events, narrowed, sized, widened }
+import ./samples { events, narrowed, renamed, sized, widened }
 
 fn extend_refusal(add: [Variant] = [], retire: [Text] = []) -> Text {
   var layout = events()
@@ -54,6 +54,18 @@ test upgrade_refusal {
   0x9001 => "no variant has the word 0x9001"
   0x9000 => "quit is retired"
   0xC784 => "key's code of 900 would be lost"
+}
+
+fn rename_refusal(layout: Layout, name: Str, field: Str, new_name: Str) -> Text {
+  _ = renamed(layout, name, field, new_name) catch e { return "{e}" }
+  "accepted"
+}
+
+test rename_refusal {
+  widened(), "zoom", "x", "z"           => "no variant is named zoom"
+  widened(), "quit", "x", "z"           => "quit is retired"
+  widened(), "key", "x", "code"         => "key has no field named x"
+  widened(), "key", "code", "modifiers" => "key already has a field named modifiers"
 }
 
 fn load_refusal(from: Str, to: Str) -> Text {

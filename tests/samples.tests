@@ -28,6 +28,11 @@ pub fn followed(take layout: Layout, variants: [Variant]) -> Layout {
   layout
 }
 
+pub fn renamed(take layout: Layout, name: Str, field: Str, new_name: Str) -> Layout {
+  layout.rename_field(name, field, new_name)
+  layout
+}
+
 // `events`, after key is widened, scroll is added and quit is retired.
 pub fn widened() -> Layout { followed(events(), [click(), key(10), scroll()]) }
 

@@ -1,0 +1,88 @@
+import oneword { Field, Layout, RenameError, Variant }
+import ./samples { click, events, followed, key, renamed, scroll, widened }
+
+fn with_column() -> Layout { renamed(events(), "click", "x", "column") }
+
+fn with_scancode() -> Layout { renamed(widened(), "key", "code", "scancode") }
+
+// Returns why the rename is refused, and expects it to have changed nothing.
+fn refusal(take layout: Layout, name: Str, field: Str, new_name: Str) -> RenameError? {
+  before = layout.save()
+  layout.rename_field(name, field, new_name) catch reason {
+    expect layout.save() == before
+    return reason
+  }
+
+  none
+}
+
+test "a rename moves no bits and uses no room" {
+  layout = with_column()
+  expect layout.room().free_words == 28671
+  expect layout.pack("click", [200, 100]) == 0x6464
+
+  value = try layout.unpack(0x6464)
+  expect value.name() == "click" and value.version() == 1
+  expect value.field("column") == 200 and value.field("y") == 100 and value.field("x") is none
+}
+
+test "the saved text has the new name, and no record of the old one" {
+  expect with_column().save() == events().save().replace(`"x"`, `"column"`)
+  expect renamed(with_scancode(), "key", "scancode", "code").save() == widened().save()
+}
+
+test "after a rename, the list has to use the new name" {
+  var layout = with_column()
+  edited = Variant("click", [Field("column", 8), Field("y", 7)])
+  expect layout.follow([edited, key(8), Variant("quit")]).is_empty()
+  expect layout.follow([click(), key(8), Variant("quit")]) fails :no_room(32768, 28671)
+}
+
+test "every version gets the new name" {
+  layout = each(with_scancode(), Layout.load(with_scancode().save()))
+  older = try layout.unpack(0x8141)
+  expect older.name() == "key" and older.version() == 1 and older.field("scancode") == 65
+
+  newest = try layout.unpack(0xC784)
+  expect newest.name() == "key" and newest.version() == 2 and newest.field("scancode") == 900
+  expect layout.upgrade(0x8141) == 0xC441 and layout.room().free_words == 8191
+}
+
+test "a renamed field can be revised" {
+  narrow_key = Variant("key", [Field("modifiers", 4), Field("scancode", 8)])
+  layout = followed(with_scancode(), [click(), narrow_key, scroll()])
+  expect layout.upgrade(0x8141) == 0xB141
+  expect layout.upgrade(0xC784) fails :value_lost("key", "scancode", 900)
+}
+
+test "a version without the field is left alone, and so is another variant" {
+  jump = Variant("jump", [Field("y", 4)])
+  var layout = Layout.new(16, [Variant("move", [Field("x", 4)]), jump])
+  _ = layout.follow([Variant("move", [Field("x", 4), Field("y", 4)]), jump])
+  layout.rename_field("move", "y", "row")
+
+  older = try layout.unpack(0x0003)
+  expect older.name() == "move" and older.version() == 1
+  expect older.fields() == [3] and older.field("x") == 3
+  expect layout.upgrade(0x0003) == 0x0130
+
+  newest = try layout.unpack(0x0130)
+  expect newest.field("x") == 3 and newest.field("row") == 0
+
+  other = try layout.unpack(0x0015)
+  expect other.name() == "jump" and other.field("y") == 5
+}
+
+test "a rename is refused for the first reason that applies, and changes nothing" {
+  expect refusal(widened(), "zoom", "x", "z") == :unknown_name("zoom")
+  expect refusal(widened(), "quit", "x", "z") == :retired("quit")
+  expect refusal(widened(), "key", "x", "code") == :unknown_field("key", "x")
+  expect refusal(widened(), "key", "code", "modifiers") == :field_taken("key", "modifiers")
+  expect refusal(widened(), "key", "code", "code") == :field_taken("key", "code")
+  expect refusal(followed(widened(), []), "key", "code", "scancode") == :retired("key")
+}
+
+test "a layout continues one from before a rename once that has the same rename" {
+  expect with_scancode().check_continues(events()) fails :different_fields("key")
+  expect with_scancode().check_continues(renamed(events(), "key", "code", "scancode")) succeeds
+}
