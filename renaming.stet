@@ -1,12 +1,16 @@
 // Gives a field a new name in every version of its variant, without moving any bits.
 
 import ./catalog { Catalog }
+import ./encoding { Encoding }
+import ./variant { Field }
 
 pub type RenameError =
   | unknown_name(variant: Text)
   | retired(variant: Text)
   | unknown_field(variant: Text, field: Text)
   | field_taken(variant: Text, field: Text)
+  | repeated_field(variant: Text, version: Int, field: Text)
+  | repeated_version(variant: Text, version: Int)
 
 RenameError is Shown {
   fn text(self) -> Text {
@@ -15,6 +19,10 @@ RenameError is Shown {
       :retired(variant) => "{variant} is retired"
       :unknown_field(variant, field) => "{variant} has no field named {field}"
       :field_taken(variant, field) => "{variant} already has a field named {field}"
+      :repeated_field(variant, version, field) =>
+        "version {version} of {variant} would have two fields named {field}"
+      :repeated_version(variant, version) =>
+        "version {version} of {variant} would have the same fields as the one before it"
     }
   }
 }
@@ -25,5 +33,36 @@ pub fn rename(edit catalog: Catalog, name: Str, field: Str, new_name: Str) fails
   if not newest.has_field(field) { fail :unknown_field(name, field) }
   if newest.has_field(new_name) { fail :field_taken(name, new_name) }
 
+  check_versions(catalog, name, field, new_name)
   catalog.rename_field(name, field, new_name)
+}
+
+// An older version may have the new name already. This fails only if `load` would refuse the
+// result.
+fn check_versions(catalog: Catalog, name: Str, field: Str, new_name: Str) fails RenameError {
+  var previous: Size? = none
+  for id, encoding in catalog.encodings {
+    if encoding.name != name { continue }
+    if encoding.has_field(field) and encoding.has_field(new_name) {
+      fail :repeated_field(name, encoding.version, new_name)
+    }
+
+    if previous is some(older)
+        and would_match(catalog.encodings[older], encoding, field, new_name) {
+      fail :repeated_version(name, encoding.version)
+    }
+
+    previous = id
+  }
+}
+
+// Returns whether the two versions would have the same fields after the rename.
+fn would_match(a: Encoding, b: Encoding, field: Str, new_name: Str) -> Bool {
+  renamed_fields(a, field, new_name) == renamed_fields(b, field, new_name)
+}
+
+fn renamed_fields(encoding: Encoding, field: Str, new_name: Str) -> List<Field> {
+  encoding.slots.map(
+    slot => Field(if slot.name == field { new_name } else { slot.name }, slot.bits)
+  )
 }

@@ -2,7 +2,7 @@
 // and numbers in it are checked too.
 
 import oneword { Field, Layout, Variant }
-import ./samples { events, narrowed, renamed, sized, widened }
+import ./samples { events, moves, narrowed, renamed, sized, widened }
 
 fn extend_refusal(add: [Variant] = [], retire: [Text] = []) -> Text {
   var layout = events()
@@ -66,6 +66,15 @@ test rename_refusal {
   widened(), "quit", "x", "z"           => "quit is retired"
   widened(), "key", "x", "code"         => "key has no field named x"
   widened(), "key", "code", "modifiers" => "key already has a field named modifiers"
+}
+
+test "a rename that clashes with an older version says which" {
+  x = Field("x", 4)
+  y = Field("y", 4)
+  expect rename_refusal(moves([[x, y], [y]]), "move", "y", "x")
+    == "version 1 of move would have two fields named x"
+  expect rename_refusal(moves([[x], [y]]), "move", "y", "x")
+    == "version 2 of move would have the same fields as the one before it"
 }
 
 fn load_refusal(from: Str, to: Str) -> Text {

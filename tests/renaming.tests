@@ -1,5 +1,5 @@
 import oneword { Field, Layout, RenameError, Variant }
-import ./samples { click, events, followed, key, renamed, scroll, widened }
+import ./samples { click, events, followed, key, moves, renamed, scroll, widened }
 
 fn with_column() -> Layout { renamed(events(), "click", "x", "column") }
 
@@ -85,4 +85,33 @@ test "a rename is refused for the first reason that applies, and changes nothing
 test "a layout continues one from before a rename once that has the same rename" {
   expect with_scancode().check_continues(events()) fails :different_fields("key")
   expect with_scancode().check_continues(renamed(events(), "key", "code", "scancode")) succeeds
+}
+
+test "a rename can't give an older version two fields of one name" {
+  layout = moves([[Field("y", 3)], [Field("x", 4), Field("y", 4)], [Field("y", 4)]])
+  expect refusal(layout, "move", "y", "x") == :repeated_field("move", 2, "x")
+  expect Layout.load(layout.save().replace(`"y"`, `"x"`)) fails :impossible(:repeated_field(..))
+}
+
+test "a rename can't make two versions in a row the same" {
+  var layout = moves([[Field("x", 4)], [Field("y", 4)]])
+  if each(false, true) { _ = layout.follow([Variant("move", [Field("y", 5)])]) }
+  expect refusal(layout, "move", "y", "x") == :repeated_version("move", 2)
+  expect Layout.load(layout.save().replace(`"y"`, `"x"`)) fails :wrong_versions("move")
+}
+
+test "a rename can make two versions the same if another is between them" {
+  layout = renamed(moves([[Field("x", 4)], [], [Field("y", 4)]]), "move", "y", "x")
+  expect layout.save() == moves([[Field("x", 4)], [], [Field("x", 4)]]).save()
+}
+
+test "a field that takes a dropped field's name becomes that field" {
+  layout = moves([[Field("x", 4)], [Field("y", 5)]])
+  expect layout.upgrade(0x0003) fails :value_lost("move", "x", 3)
+  expect renamed(layout, "move", "y", "x").upgrade(0x0003) == 0x0023
+}
+
+test "a field that only an older version has can't be renamed" {
+  layout = moves([[Field("x", 4), Field("y", 4)], [Field("y", 4)]])
+  expect refusal(layout, "move", "x", each("y", "z")) == :unknown_field("move", "x")
 }

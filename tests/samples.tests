@@ -38,3 +38,10 @@ pub fn widened() -> Layout { followed(events(), [click(), key(10), scroll()]) }
 
 // `widened`, after key goes back to its first fields.
 pub fn narrowed() -> Layout { followed(widened(), [click(), key(8), scroll()]) }
+
+// A layout of one variant, move, which has a version for each list of fields.
+pub fn moves(versions: [List<Field>]) -> Layout {
+  var layout = Layout.new(16, [])
+  for fields in versions { _ = layout.follow([Variant("move", fields)]) }
+  layout
+}
