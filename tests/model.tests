@@ -1,7 +1,7 @@
 // Compares the package with a plain model, in which a word is a string of binary digits. The model
 // takes nothing from the package, and chooses its own tags.
 
-import oneword { ContinuityError, Field, Layout, UpgradeError, Variant }
+import oneword { ContinuityError, Field, Layout, RenameError, UpgradeError, Variant }
 
 data Known { variant: Variant, tag: Text, is_retired: Bool = false }
 data Model { word_bits: Int, known: List<Known> = [] }
@@ -97,6 +97,32 @@ fn Model.upgrade(self, word: u64) -> u64 {
   number(digits)
 }
 
+fn Model.rename_field(edit self, name: Str, field: Str, new_name: Str) {
+  newest = copy @versions(name).last() else fail RenameError.unknown_name(name)
+  names = newest.variant.fields.map(each => each.name)
+  if newest.is_retired { fail RenameError.retired(name) }
+  if not names.has(field) { fail RenameError.unknown_field(name, field) }
+  if names.has(new_name) { fail RenameError.field_taken(name, new_name) }
+
+  var renamed = copy self
+  for edit known in renamed.known {
+    for edit each in known.variant.fields {
+      if known.variant.name == name and each.name == field { each.name = new_name }
+    }
+  }
+
+  // What's left has to be something that lists could have made.
+  versions = renamed.versions(name).map(known => known.variant.fields)
+  for at, fields in versions {
+    if has_repeats(fields) { fail RenameError.repeated_field(name, at + 1, new_name) }
+    if at > 0 and fields == versions[at - 1] { fail RenameError.repeated_version(name, at + 1) }
+  }
+
+  self = renamed
+}
+
+fn has_repeats(fields: [Field]) -> Bool { Set.of(fields.map(each => each.name)).size < fields.size }
+
 // Returns every reason why this doesn't continue the earlier model, in order of precedence.
 fn Model.breaks_with(self, earlier: Model) -> List<ContinuityError> {
   var reasons = List<ContinuityError>()
@@ -175,11 +201,15 @@ data Shape { name: Name, payload: Percent, first_field: Percent }
 // What a list does with a variant that's in use.
 type Edit = keep | leave_out | reshape(Shape) | reverse_fields | drop_field | rename_field
 
+// These include the names that shapes and edits give, so that renames often clash.
+type FieldName = a | b | a2 | c
+
 type Step =
   | add(Shape)
   | retire(Name)
   | extend(List<Shape>, List<Name>)
   | follow(first: Shape?, edits: List<Edit>, is_reversed: Bool)
+  | rename(position: Name, field: FieldName, new_name: FieldName)
   | save_and_load
 
 fn Shape.variant(self, word_bits: Int) -> Variant {
@@ -245,6 +275,7 @@ fn follow_both(edit layout: Layout, edit model: Model, variants: [Variant]) {
   changed = variants.filter(variant => not model.in_use().has(variant))
   if Set.of(names).size < names.size
       or names.any(name => model.has_retired(name))
+      or variants.any(variant => has_repeats(variant.fields))
       or changed.sum(patterns) > model.free_words() {
     expect layout.preview(variants) fails _
     expect layout.follow(variants) fails _
@@ -266,6 +297,15 @@ fn follow_both(edit layout: Layout, edit model: Model, variants: [Variant]) {
   expect layout.follow(variants.reversed()).is_empty()
 }
 
+fn rename_both(edit layout: Layout, edit model: Model, name: Str, field: Str, new_name: Str) {
+  var expected: RenameError? = none, refusal: RenameError? = none
+  model.rename_field(name, field, new_name) catch e { expected = e }
+  layout.rename_field(name, field, new_name) catch e { refusal = e }
+  expect refusal == expected
+  expect layout.encodings().map(each => each.slots.map(slot => Field(slot.name, slot.bits)))
+    == model.known.map(each => each.variant.fields)
+}
+
 fn take_steps(word_bits: Int, steps: [Step]) -> (Layout, Model) {
   var layout = Layout.new(word_bits, []), model = Model { word_bits }
   for step in steps {
@@ -278,6 +318,16 @@ fn take_steps(word_bits: Int, steps: [Step]) -> (Layout, Model) {
         if first is some(shape) { variants.insert(0, shape.variant(word_bits)) }
         if is_reversed { variants.reverse() }
         follow_both(edit layout, edit model, variants)
+      }
+      :rename(position, field, new_name) => {
+        names = model.known.map(each => each.variant.name) + ["unknown"]
+        rename_both(
+          edit layout,
+          edit model,
+          names[position % names.size],
+          field.name,
+          new_name.name,
+        )
       }
       :save_and_load => layout = Layout.load(layout.save())
     }
@@ -323,6 +373,24 @@ test "every list of up to 5 variants is laid out in 4 bits exactly when it could
   }
 }
 
+test "every rename in a variant of up to three small versions agrees with the model" {
+  (a, b, c) = (Field("a", 1), Field("b", 1), Field("c", 0))
+  choices: List<List<Field>> = [[], [a], [b], [c], [a, b], [b, a], [a, c], [b, c]]
+  var layout = Layout.new(4, []), model = Model { word_bits: 4 }
+  for choice in [each(0..8), each(0..8), each(0..8)] {
+    follow_both(edit layout, edit model, [Variant("v", choices[choice]), Variant("other", [a, b])])
+  }
+
+  for field in ["a", "b", "c"] {
+    for new_name in ["a", "b", "c"] {
+      var renamed = copy layout, expected = copy model
+      rename_both(edit renamed, edit expected, "v", field, new_name)
+      loaded = Layout.load(renamed.save())
+      for word in 0..16 { expect_same_reading(loaded, expected, u64(word)) }
+    }
+  }
+}
+
 fn expect_same_verdict(later: (Layout, Model), earlier: (Layout, Model)) {
   reasons = later.1.breaks_with(earlier.1)
   later.0.check_continues(earlier.0) catch reason {
@@ -341,9 +409,15 @@ test "two branches continue their common start, and each other as the model says
 ) {
   bits = each(4, 64)
   start = take_steps(bits, common)
-  branches = [take_steps(bits, common + ours), take_steps(bits, common + theirs)]
+  var branches = List<(Layout, Model)>()
+  for steps in [ours, theirs] {
+    without_renames = take_steps(bits, common + steps.filter(step => step is not :rename(..)))
+    expect without_renames.0.check_continues(start.0) succeeds
+    branches += [without_renames, take_steps(bits, common + steps)]
+  }
+
   for branch in branches {
-    expect branch.0.check_continues(start.0) succeeds
+    expect_same_verdict(branch, start)
     expect_same_verdict(start, branch)
     for other in branches { expect_same_verdict(branch, other) }
   }
