@@ -134,6 +134,20 @@ pub fn Catalog.add_versions(edit self, variants: [Variant]) {
 
 pub fn Catalog.newest(self, name: Str) -> read Encoding? { @encodings[try @ids.get(name)] }
 
+// Returns the ids of the variant's versions, oldest first. It only searches back as far as the
+// first version, so a variant that was never revised needs no search.
+pub fn Catalog.version_ids(self, name: Str) -> List<Size> {
+  newest = @ids.get(name) else return []
+  var ids = List.filled(@encodings[newest].version, newest)
+  for id, encoding in reverse @encodings[..newest + 1] {
+    if encoding.name != name { continue }
+    ids[encoding.version - 1] = id
+    if encoding.version == 1 { break }
+  }
+
+  ids
+}
+
 // Returns whether the newest version of the variant's name has just its fields.
 pub fn Catalog.has_as_newest(self, variant: Variant) -> Bool {
   @newest(variant.name) is some(newest) and newest.has_fields(variant.fields)
@@ -178,9 +192,7 @@ pub fn Catalog.retire(edit self, name: Text) {
 
 // Renames the field in each of the variant's versions that has it.
 pub fn Catalog.rename_field(edit self, name: Str, field: Str, new_name: Str) {
-  for edit encoding in @encodings {
-    if encoding.name == name { encoding.rename_field(field, new_name) }
-  }
+  for id in @version_ids(name) { @encodings[id].rename_field(field, new_name) }
 }
 
 fn Catalog.check_names(self, variants: [Variant]) fails LayoutError {

@@ -40,19 +40,16 @@ pub fn rename(edit catalog: Catalog, name: Str, field: Str, new_name: Str) fails
 // An older version may have the new name already. This fails only if `load` would refuse the
 // result.
 fn check_versions(catalog: Catalog, name: Str, field: Str, new_name: Str) fails RenameError {
-  var previous: Size? = none
-  for id, encoding in catalog.encodings {
-    if encoding.name != name { continue }
+  ids = catalog.version_ids(name)
+  for at, id in ids {
+    encoding = catalog.encodings[id]
     if encoding.has_field(field) and encoding.has_field(new_name) {
       fail :repeated_field(name, encoding.version, new_name)
     }
 
-    if previous is some(older)
-        and would_match(catalog.encodings[older], encoding, field, new_name) {
+    if at > 0 and would_match(catalog.encodings[ids[at - 1]], encoding, field, new_name) {
       fail :repeated_version(name, encoding.version)
     }
-
-    previous = id
   }
 }
 

@@ -55,11 +55,11 @@ fn time_layout(variant_count: Size) {
   followed = Clock.monotonic()
   if not layout.preview(revised).is_empty() { panic("the list was just followed") }
   Console.print("  follow {followed - listed}, preview {Clock.monotonic() - followed}")
-  time_calls("upgrade", n => layout.upgrade(words[n]))
 
-  upgraded = Clock.monotonic()
+  previewed = Clock.monotonic()
   layout.rename_field("variant 1", "a", "first")
-  Console.print("  rename {Clock.monotonic() - upgraded}")
+  Console.print("  rename {Clock.monotonic() - previewed}")
+  time_calls("upgrade", n => layout.upgrade(words[n]))
 }
 
 fn main() {

@@ -34,6 +34,15 @@ fn is_quick(text: Str) -> Bool {
   renamed - loaded <= loaded - start
 }
 
+fn is_quick_in_every_variant(text: Str) -> Bool {
+  start = Clock.monotonic()
+  var layout = Layout.load(text)
+  loaded = Clock.monotonic()
+  for id in 0..layout.encodings().size { layout.rename_field("v{id}", "code", "scancode") }
+
+  Clock.monotonic() - loaded <= loaded - start
+}
+
 fn main() {
   for (variants, fields, versions) in [(65_536, 3, 2), (1, 65_536, 3), (1, 3, 10_000)] {
     // Other work on the machine can hold up one try, but slow code fails them all.
@@ -41,5 +50,10 @@ fn main() {
     if not [1, 2, 3].any(_ => is_quick(text)) {
       panic("renaming is slow with {variants} variants, {fields} fields and {versions} versions")
     }
+  }
+
+  unrevised = saved_layout(65_536, 3, 1)
+  if not [1, 2, 3].any(_ => is_quick_in_every_variant(unrevised)) {
+    panic("renaming a field of every variant is slow")
   }
 }
