@@ -137,9 +137,25 @@ pub fn Catalog.newest(self, name: Str) -> read Encoding? { @encodings[try @ids.g
 // Returns the ids of the variant's versions, oldest first. It only searches back as far as the
 // first version, so a variant that was never revised needs no search.
 pub fn Catalog.version_ids(self, name: Str) -> List<Size> {
+  claim every at, id in result {
+    id < @encodings.size and @encodings[id].name == name and @encodings[id].version == at + 1
+  }
+
+  claim every id, encoding in @encodings {
+    if encoding.name == name {
+      encoding.version <= result.size and result[encoding.version - 1] == id
+    }
+  }
+
   newest = @ids.get(name) else return []
   var ids = List.filled(@encodings[newest].version, newest)
+  proof versions_rise(self)
+  proof no_version_is_skipped(self, newest)
   for id, encoding in reverse @encodings[..newest + 1] {
+    invariant every i in id..newest + 1 {
+      if @encodings[i].name == name { ids[@encodings[i].version - 1] == i }
+    }
+
     if encoding.name != name { continue }
     ids[encoding.version - 1] = id
     if encoding.version == 1 { break }
@@ -192,7 +208,24 @@ pub fn Catalog.retire(edit self, name: Text) {
 
 // Renames the field in each of the variant's versions that has it.
 pub fn Catalog.rename_field(edit self, name: Str, field: Str, new_name: Str) {
-  for id in @version_ids(name) { @encodings[id].rename_field(field, new_name) }
+  proved require @has_no_clash(name, field, new_name)
+
+  claim @is_renamed_from(old self, name, field, new_name)
+
+  spec before = @encodings
+  for at, id in @version_ids(name) {
+    invariant @encodings.size == before.size and every i, was in before {
+      if was.name == name and was.version <= at {
+        @encodings[i].is_renamed_from(was, field, new_name)
+      } else {
+        @encodings[i] == was
+      }
+    }
+
+    @encodings[id].rename_field(field, new_name)
+  }
+
+  proof renaming_keeps_the_versions(old self, @encodings, name, field, new_name)
 }
 
 fn Catalog.check_names(self, variants: [Variant]) fails LayoutError {
@@ -308,6 +341,41 @@ proof fn adding_keeps_the_versions(before: Catalog, after: [Encoding]) {
   versions_rise(before)
 }
 
+proof fn renaming_keeps_the_versions(
+  before: Catalog,
+  after: [Encoding],
+  name: Str,
+  field: Str,
+  new_name: Str,
+) {
+  require before.has_no_clash(name, field, new_name), after.size == before.encodings.size
+  require every id, was in before.encodings {
+    if was.name == name {
+      after[id].is_renamed_from(was, field, new_name)
+    } else {
+      after[id] == was
+    }
+  }
+
+  claim versions_are_in_turn(after)
+}
+
+proof fn no_version_is_skipped(catalog: Catalog, id: Int) {
+  require 0 <= id < catalog.encodings.size
+
+  spec later = catalog.encodings[id]
+
+  claim every at in 0..later.version {
+    any each in catalog.encodings { each.name == later.name and each.version == at + 1 }
+  }
+
+  decreases id
+
+  if catalog.encodings[..id].find_where(each => later.revises(each)) is some(previous) {
+    no_version_is_skipped(catalog, previous)
+  }
+}
+
 // Of two versions of a name, the one with the higher id has the higher number.
 pub proof fn versions_rise(catalog: Catalog) {
   claim every j, later in catalog.encodings {
@@ -404,6 +472,39 @@ pub spec fn Catalog.is_same_as(self, other: Catalog) -> Bool {
   @word_bits == other.word_bits
     and @space.free_words == other.space.free_words
     and @encodings == other.encodings
+}
+
+// Whether the only change is that the field has the new name in each version of the variant.
+pub spec fn Catalog.is_renamed_from(
+  self,
+  before: Catalog,
+  name: Str,
+  field: Str,
+  new_name: Str,
+) -> Bool {
+  @word_bits == before.word_bits
+    and @space.free_words == before.space.free_words
+    and @encodings.size == before.encodings.size
+    and every id, was in before.encodings {
+      if was.name == name {
+        @encodings[id].is_renamed_from(was, field, new_name)
+      } else {
+        @encodings[id] == was
+      }
+    }
+}
+
+// Whether the rename would leave each version with distinct fields, and unlike the one before it.
+pub spec fn Catalog.has_no_clash(self, name: Str, field: Str, new_name: Str) -> Bool {
+  every each in @encodings {
+    if each.name == name {
+      not each.has_both(field, new_name) and every older in @encodings {
+        if older.name == name and each.version == older.version + 1 {
+          not each.would_repeat(older, field, new_name)
+        }
+      }
+    }
+  }
 }
 
 // Whether it has just these variants, in this order.

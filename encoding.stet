@@ -79,6 +79,10 @@ internal fn Encoding.retire(edit self) { @is_retired = true }
 
 // Does nothing if this version has no such field.
 internal fn Encoding.rename_field(edit self, field: Str, new_name: Str) {
+  proved require not @has_both(field, new_name)
+
+  claim @is_renamed_from(old self, field, new_name)
+
   if @slots.find_where(slot => slot.name == field) is some(at) { @slots[at].rename(new_name) }
 }
 
@@ -194,6 +198,38 @@ pub spec fn Encoding.reads_like(self, other: Encoding) -> Bool {
     and @slots == other.slots
     and @tag_bits == other.tag_bits
     and @block == other.block
+}
+
+// Whether the two have the same name, version and tag, and fields of the same widths in the same
+// places, whatever those are called.
+pub spec fn Encoding.is_laid_out_like(self, other: Encoding) -> Bool {
+  @name == other.name
+    and @version == other.version
+    and @tag_bits == other.tag_bits
+    and @block == other.block
+    and @slots.size == other.slots.size
+    and every at, slot in @slots {
+      slot.bits == other.slots[at].bits and slot.shift == other.slots[at].shift
+    }
+}
+
+// Whether the only change is that the field, if there was one, has the new name.
+pub spec fn Encoding.is_renamed_from(self, before: Encoding, field: Str, new_name: Str) -> Bool {
+  @is_laid_out_like(before)
+    and @is_retired == before.is_retired
+    and every at, slot in @slots { slot.name == before.slots[at].name_after(field, new_name) }
+}
+
+internal spec fn Encoding.has_both(self, a: Str, b: Str) -> Bool {
+  (any slot in @slots { slot.name == a }) and any slot in @slots { slot.name == b }
+}
+
+// Whether the rename would give the two the same fields.
+internal spec fn Encoding.would_repeat(self, other: Encoding, field: Str, new_name: Str) -> Bool {
+  @slots.size == other.slots.size and every at, slot in @slots {
+    slot.bits == other.slots[at].bits
+      and slot.name_after(field, new_name) == other.slots[at].name_after(field, new_name)
+  }
 }
 
 // Whether this is the version after the other, and has other fields.

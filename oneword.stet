@@ -13,7 +13,7 @@ import ./continuity
 import ./encoding
 import ./following { can_follow, is_listed, is_matched, unmatched }
 import ./index { Index }
-import ./renaming
+import ./renaming { can_rename }
 import ./room
 import ./saving
 import ./slot
@@ -190,6 +190,12 @@ pub fn Layout.preview(self, variants: [Variant]) -> Changes fails LayoutError {
 // Gives a field a new name in every version of the named variant that has it. No version is made,
 // and no bit moves. If it fails, the layout is as it was.
 pub fn Layout.rename_field(edit self, name: Str, field: Str, new_name: Str) fails RenameError {
+  claim never panics
+  claim terminates
+  claim succeeds == can_rename(old @catalog, name, field, new_name)
+  claim if fails { identical(self, old self) }
+  claim if succeeds { @is_renamed_from(old self, name, field, new_name) }
+
   renaming.rename(edit @catalog, name, field, new_name)
 }
 
@@ -319,6 +325,17 @@ pub spec fn Layout.is_same_as(self, other: Layout) -> Bool { @catalog.is_same_as
 // that was retired still is, and no retired variant has gained a version.
 pub spec fn Layout.continues(self, earlier: Layout) -> Bool {
   continuity.continues(@catalog, earlier.catalog)
+}
+
+// Whether the only change is that the field has the new name in each version of the variant.
+pub spec fn Layout.is_renamed_from(
+  self,
+  before: Layout,
+  name: Str,
+  field: Str,
+  new_name: Str,
+) -> Bool {
+  @catalog.is_renamed_from(before.catalog, name, field, new_name)
 }
 
 // Whether the variants in use are just those listed, with the listed fields.

@@ -28,6 +28,10 @@ RenameError is Shown {
 }
 
 pub fn rename(edit catalog: Catalog, name: Str, field: Str, new_name: Str) fails RenameError {
+  claim succeeds == can_rename(old catalog, name, field, new_name)
+  claim if fails { identical(catalog, old catalog) }
+  claim if succeeds { catalog.is_renamed_from(old catalog, name, field, new_name) }
+
   newest = catalog.newest(name) else fail :unknown_name(name)
   if newest.is_retired { fail :retired(name) }
   if not newest.has_field(field) { fail :unknown_field(name, field) }
@@ -40,6 +44,8 @@ pub fn rename(edit catalog: Catalog, name: Str, field: Str, new_name: Str) fails
 // An older version may have the new name already. This fails only if `load` would refuse the
 // result.
 fn check_versions(catalog: Catalog, name: Str, field: Str, new_name: Str) fails RenameError {
+  claim succeeds == catalog.has_no_clash(name, field, new_name)
+
   ids = catalog.version_ids(name)
   for at, id in ids {
     encoding = catalog.encodings[id]
@@ -55,6 +61,8 @@ fn check_versions(catalog: Catalog, name: Str, field: Str, new_name: Str) fails 
 
 // Returns whether the two versions would have the same fields after the rename.
 fn would_match(a: Encoding, b: Encoding, field: Str, new_name: Str) -> Bool {
+  claim result == b.would_repeat(a, field, new_name)
+
   renamed_fields(a, field, new_name) == renamed_fields(b, field, new_name)
 }
 
@@ -62,4 +70,15 @@ fn renamed_fields(encoding: Encoding, field: Str, new_name: Str) -> List<Field> 
   encoding.slots.map(
     slot => Field(if slot.name == field { new_name } else { slot.name }, slot.bits)
   )
+}
+
+// Whether the variant is in use, its newest version has the field and not the new name, and no
+// older version clashes.
+pub spec fn can_rename(catalog: Catalog, name: Str, field: Str, new_name: Str) -> Bool {
+  catalog.has_no_clash(name, field, new_name) and any newest in catalog.encodings {
+    newest.name == name
+      and not newest.is_retired
+      and (any slot in newest.slots { slot.name == field })
+      and every slot in newest.slots { slot.name != new_name }
+  }
 }

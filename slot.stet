@@ -52,6 +52,11 @@ internal fn Slot.place(self, value: u64) -> u64 {
 // that a slip in the code can't change the claims too.
 pub spec fn Slot.value_in(self, word: u64) -> Int { word / (1 << @shift) % (1 << @bits) }
 
+// This field's name after a rename.
+internal spec fn Slot.name_after(self, field: Str, new_name: Str) -> Str {
+  if @name == field { new_name } else { @name }
+}
+
 internal spec fn Slot.is_apart_from(self, other: Slot) -> Bool {
   @shift + @bits <= other.shift or other.shift + other.bits <= @shift
 }
