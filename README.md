@@ -1,5 +1,5 @@
 # oneword
-Fits many variants, such as events, handles or commands, in one word of 1 to 64 bits. You list the variants and the widths of their fields, and it assigns tags and bit positions. You can add and retire variants later, or change their fields, and no word that you've stored changes its meaning.
+Fits many variants, such as events, handles or commands, in one word of 1 to 64 bits. You list the variants and the widths of their fields, and it assigns tags and bit positions. You can add and retire variants later, or change or rename their fields, and no word that you've stored changes its meaning.
 
 Add it to a program with `stet add DIR local/oneword`, where DIR is this folder. demo/main.stet is a whole program to start from.
 
@@ -121,13 +121,65 @@ A new name is added, and a variant in use that isn't listed is retired. One whos
 
 Versions count from 1, and going back to earlier fields makes one more. In `pack`, `id_of` and `extend`'s `retire`, a name means its newest version, so look ids up again after you follow a list. An older version counts as retired, and keeps its id, its tag and the room that it used. Its words still unpack, with that version's own fields.
 
-`upgrade` turns a stored word into one of its variant's newest version, so that your readers only have to know that one. It matches fields by name, whatever versions came between, and a new field is 0. To it, a renamed field is one that's gone and one that's new.
+`upgrade` turns a stored word into one of its variant's newest version, so that your readers only have to know that one. It matches fields by name, whatever versions came between, and a new field is 0. To it, a field that's renamed only in your list is one that's gone and one that's new, so [rename it in the layout](#renaming-a-field) first.
 
 | `UpgradeError` | Why the word is refused |
 |-|-|
 | `:unknown_word(word)` | No variant has it. |
 | `:retired(variant)` | Its variant is no longer in use, whichever version the word has. |
 | `:value_lost(variant, field, value)` | The value is too large for its new width, or isn't 0 and its field is gone. This is the first such field in the old version's order. |
+
+## Renaming a field
+`rename_field` gives a field a new name in every version of its variant that has it, so your readers need only one name for old and new words. It makes no version, moves no bit and uses no room. Run this once:
+
+```stet
+import io
+import local/oneword { Layout }
+
+fn main() {
+  io.update("events.json", saved => {
+    var layout = Layout.load(saved else fail io.error("events.json", :missing))
+    layout.rename_field("key", "code", "scancode")
+    layout.save().into_bytes()
+  })
+
+  layout = Layout.load(io.read("events.json"))
+  if layout.unpack(0x8141)?.field("scancode") is some(scancode) {
+    Console.print("8141 has scancode {scancode}")  // 8141 has scancode 65
+  }
+}
+```
+
+**Make the rename before you follow the edited list,** and use the new name in your list from then on. `follow` guesses at no renames. If the list and the layout have different names for a field, it revises the variant, and no rename can undo that.
+
+The saved text has no record of the old name, and `check_continues` compares field names. So **to check against a release from before a rename, load it and make the same rename in it first:**
+
+```stet
+import io
+import local/oneword { Layout }
+
+fn main() {
+  var released = Layout.load(io.read("released.json"))
+  released.rename_field("key", "code", "scancode")
+  Layout.load(io.read("events.json")).check_continues(released)
+  Console.print("events.json continues released.json")
+}
+```
+
+Make several renames in their original order, and leave out one whose variant or field was added since that release. A release that has the field only in an older version refuses the rename, so check against that one before you rename.
+
+A refused rename changes nothing, and gives the first of these that applies. Between the last two, the older version comes first.
+
+| `RenameError` | Why the rename is refused |
+|-|-|
+| `:unknown_name(variant)` | No variant has that name. |
+| `:retired(variant)` | The variant is retired. |
+| `:unknown_field(variant, field)` | Its newest version has no such field. |
+| `:field_taken(variant, field)` | Its newest version already has a field of the new name, even if that's the same field. |
+| `:repeated_field(variant, version, field)` | That older version has both names, so it would have two fields of the new one. |
+| `:repeated_version(variant, version)` | That version would have the same fields as the one before it. |
+
+The last two would leave a layout that can't be loaded. They only arise if an older version has the new name already. In any other such case the rename is made, and the older version's field counts as the renamed one from then on, to your readers, to `upgrade` and to later renames. If it meant something else, choose another name.
 
 ## Reference
 | Call | What it does |
@@ -143,6 +195,7 @@ Versions count from 1, and going back to earlier fields makes one more. In `pack
 | `follow(variants)` | Changes the layout to match your whole list, all or none, and returns the `Changes`. |
 | `preview(variants)` | Returns or fails as `follow` would, and changes nothing. |
 | `Changes` | Has the names `added` and `revised`, in the list's order, and `retired`, in the order of their newest ids. It also has the `room` that's left, and `is_empty()`. |
+| `rename_field(name, field, new_name)` | Renames a field in every version of the named variant that has it, or fails with a `RenameError`. |
 | `room()` | Returns a `Room`, with `free_words`, `widest_payload()` and `variants_of(payload_bits)`. |
 | `encodings()` | Lists each version of each variant, with its `version`, `tag()` and `tag_bits`, and its fields' `slots`, each with a `shift` and a `mask`. |
 | `save()`, `Layout.load(text)` | Write and read the layout as JSON. The package touches no files itself. |

@@ -1,7 +1,8 @@
 #!/bin/sh
 # Builds the programs in README.md as a user would. Checks that those that save a layout can't lose
 # one, that the third catches one that doesn't continue the last release's, that the fourth can be
-# run twice, and that the fifth catches a layout that doesn't match its list.
+# run twice, that the fifth catches a layout that doesn't match its list, and that the last two
+# rename a field and check the result against an earlier release.
 set -eu
 
 package=$PWD
@@ -41,6 +42,8 @@ example 2 | sed 's/"scroll"/"zoom"/' | build add_zoom
 example 3 | build check
 example 4 | build follow
 example 5 | build start
+example 6 | build rename
+example 7 | build check_renamed
 
 [ "$(./create)" = "8141 is key [1, 65]" ] || report "the first program printed something else"
 [ "$(./add_scroll)" = "24575 of 65536 words free, for a payload of up to 14 bits" ] ||
@@ -121,5 +124,20 @@ for round in $(seq 20); do
     break
   fi
 done
+
+cp followed.json events.json
+cp first.json released.json
+sed 's/"code"/"scancode"/' followed.json > renamed.json
+[ "$(./rename)" = "8141 has scancode 65" ] || report "the rename printed something else"
+cmp -s events.json renamed.json || report "the rename didn't change just the field's name"
+if ./rename > /dev/null 2>&1; then report "the rename wasn't refused the second time"; fi
+cmp -s events.json renamed.json || report "renaming again changed the saved layout"
+
+if ./check 2> check.err || ! grep -q "key's fields differ" check.err; then
+  report "the check didn't fail against a release without the rename"
+fi
+[ "$(./check_renamed)" = "events.json continues released.json" ] ||
+  report "the check didn't pass against a release with the same rename"
+cmp -s released.json first.json || report "the check changed the released layout"
 
 exit $status
