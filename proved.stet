@@ -2,7 +2,7 @@
 
 import ./catalog {
   fields_fix_the_tags, listed_variants_fit, names_fix_the_versions, next_version_differs,
-  variants_fix_the_layout,
+  variants_fix_the_layout, versions_rise,
 }
 import ./continuity { retired_ids_stay }
 import ./encoding { Encoding, fields_fix_the_slots, fields_fix_the_word }
@@ -155,35 +155,128 @@ pub fn upgrading_keeps_every_value(layout: Layout, word: u64, field: Str) -> Boo
     and (after.field(field) else 0) == (before.field(field) else 0)
 }
 
+// After a rename, each word unpacks as it did, with the same values in the same order, and the room
+// is the same.
+pub fn renaming_keeps_every_word(
+  take layout: Layout,
+  name: Str,
+  field: Str,
+  new_name: Str,
+  word: u64,
+) -> Bool {
+  claim result
+
+  before = copy layout
+  layout.rename_field(name, field, new_name) catch _ { return true }
+  if layout.room() != before.room() { return false }
+
+  meant = before.unpack(word) else return layout.unpack(word) is none
+  layout.unpack(word) is some(value)
+    and value.id == meant.id
+    and value.name() == meant.name()
+    and value.version() == meant.version()
+    and value.fields() == meant.fields()
+}
+
+// A reader finds a renamed field's value under its new name, whichever version the word has.
+pub fn readers_need_only_the_new_name(
+  take layout: Layout,
+  word: u64,
+  field: Str,
+  new_name: Str,
+) -> Bool {
+  claim result
+
+  before = copy layout
+  meant = before.unpack(word) else return true
+  held = meant.field(field) else return true
+  layout.rename_field(meant.name(), field, new_name) catch _ { return true }
+  layout.unpack(word) is some(value)
+    and value.field(new_name) == held
+    and value.field(field) is none
+}
+
+// An older version only stops a rename if no layout at all, and so none that loads, is its result.
+pub proof fn only_impossible_renames_clash(
+  before: Layout,
+  after: Layout,
+  name: Str,
+  field: Str,
+  new_name: Str,
+) {
+  require field != new_name, after.is_renamed_from(before, name, field, new_name)
+
+  claim before.catalog.has_no_clash(name, field, new_name)
+
+  versions_rise(after.catalog)
+  prove every j, each in before.encodings() {
+    every i, older in before.encodings() {
+      if each.name == name and older.name == name and each.would_repeat(older, field, new_name) {
+        after.encodings()[j].slots == after.encodings()[i].slots
+      }
+    }
+  } by {
+    fields_fix_the_slots(
+      after.encodings()[j],
+      after.encodings()[i],
+      variant_of(after.encodings()[j]),
+    )
+  }
+}
+
+// If the check passed before a rename, it passes once both layouts have had that rename.
+pub fn the_same_rename_passes_the_check(
+  take later: Layout,
+  take earlier: Layout,
+  name: Str,
+  field: Str,
+  new_name: Str,
+) -> Bool {
+  claim result
+
+  later.check_continues(earlier) catch _ { return true }
+  later.rename_field(name, field, new_name) catch _ { return true }
+  earlier.rename_field(name, field, new_name) catch _ { return true }
+  later.check_continues(earlier) catch _ { return false }
+  true
+}
+
 // What can happen to a layout over a program's life. `next_release` saves it and loads the text.
 pub type Step =
   | extend(add: List<Variant>, retire: List<Text>)
   | follow(List<Variant>)
+  | rename(name: Text, field: Text, new_name: Text)
   | next_release
 
-// A refused extension or list is ignored, but a refused load would break the laws below.
+spec fn has_no_rename(steps: [Step]) -> Bool {
+  every step in steps { step is not :rename(..) }
+}
+
+// A refused extension, list or rename is ignored, but a refused load would break the laws below.
 fn take_step(edit layout: Layout, step: Step) fails LoadError {
   spec before = (old layout).encodings()
 
   claim succeeds and layout.encodings().size >= before.size
   claim layout.word_bits() == (old layout).word_bits()
   claim every id, each in before {
-    layout.encodings()[id].reads_like(each)
+    layout.encodings()[id].is_laid_out_like(each)
       and (layout.encodings()[id].is_retired or not each.is_retired)
   }
 
-  claim layout.continues(old layout)
+  claim if step is not :rename(..) { layout.continues(old layout) }
 
   match step {
     :extend(add, retire) => _ = layout.extend(add, retire) catch _ { return }
     :follow(variants) => _ = layout.follow(variants) catch _ { return }
+    :rename(name, field, new_name) => layout.rename_field(name, field, new_name) catch _ { return }
     :next_release => layout = Layout.load(layout.save())
   }
 
   proof retired_ids_stay(layout.catalog, (old layout).catalog)
 }
 
-// A word keeps its variant, version and values through any run of extensions, lists and releases.
+// A word keeps its variant, version and values through any run of steps, and only a rename changes
+// what its fields are called.
 pub fn words_keep_their_meaning(take layout: Layout, word: u64, steps: [Step]) -> Bool {
   claim result
 
@@ -192,7 +285,8 @@ pub fn words_keep_their_meaning(take layout: Layout, word: u64, steps: [Step]) -
   for step in steps {
     // The word's variant keeps its id, its tag and its fields.
     invariant layout.encodings().size > meant.id
-      and layout.encodings()[meant.id].reads_like(meant.encoding)
+      and layout.encodings()[meant.id].is_laid_out_like(meant.encoding)
+    invariant if has_no_rename(steps) { layout.encodings()[meant.id].slots == meant.encoding.slots }
 
     take_step(edit layout, step) catch _ { return false }
   }
@@ -201,7 +295,7 @@ pub fn words_keep_their_meaning(take layout: Layout, word: u64, steps: [Step]) -
     and value.id == meant.id
     and value.name() == meant.name()
     and value.version() == meant.version()
-    and value.encoding.slots == meant.encoding.slots
+    and (steps.any(step => step is :rename(..)) or value.encoding.slots == meant.encoding.slots)
     and value.fields() == meant.fields()
 }
 
@@ -272,6 +366,8 @@ pub fn checked_retired_words_never_return(
 
 // Any run of extensions, lists and releases passes the check.
 pub fn extensions_pass_the_check(earlier: Layout, steps: [Step]) -> Bool {
+  proved require has_no_rename(steps)
+
   claim result
 
   var later = copy earlier
