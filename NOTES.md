@@ -30,7 +30,6 @@
 - When a retired variant has gained a version, the check finds that at the variant's newest id in the earlier layout. It does so even if the variant has been retired again.
 - A saved variant has a `version` member from version 2 on. A name that's repeated without one is refused as taken.
 - A file is refused if its versions don't count up from 1, or if a version has the same fields as the one before it, since no list could have made that.
-- If a rename clashes with several older versions, it's refused for the first clash that's met, going from the oldest version to the newest.
 - A word with bits set above the layout's width isn't unpacked.
 - A saved layout with a member that this release doesn't know is refused.
 - A saved layout has no checksum, so an edit that leaves it consistent still loads. Only the check against an earlier layout catches it.

@@ -168,7 +168,7 @@ fn main() {
 
 Make several renames in their original order, and leave out one whose variant or field was added since that release. A release that has the field only in an older version refuses the rename, so check against that one before you rename.
 
-A refused rename changes nothing, and gives the first of these that applies. Between the last two, the older version comes first.
+A refused rename changes nothing, and gives the first of these that applies. The last two are looked for one version at a time, oldest first.
 
 | `RenameError` | Why the rename is refused |
 |-|-|
@@ -243,17 +243,23 @@ Lists and versions:
 - A variant's versions count up from 1, each has other fields than the one before it, and all but the newest are retired. `id_of` gives the newest, and `is_in_use` is true exactly when there is one and it isn't retired.
 - `upgrade` succeeds exactly when the word's variant is in use and no value would be lost. It gives a word of the newest version, with the same value in each field that the two share, and 0 in each new one. A word that's up to date comes back unchanged.
 
+Renames:
+- `rename_field` succeeds exactly when none of its six reasons applies, and a refused rename changes nothing. The last two only apply when no layout could be the result.
+- The field gets the new name in each version of the variant that has it, and `field(new_name)` reads the value that the old name did. No other name changes, and nor does any id, version, tag, width, position or retirement.
+- After a rename, every word unpacks with the same variant, version and values, in the same order, and the room is the same.
+
 From one release of your program to the next:
 - What `save` returns always loads, with the same width, room, ids, names, versions, tags and fields, and the same ones retired.
 - If any text loads, even a damaged one, the layout is just what that text says, and all of these proofs hold for it.
-- After any run of extensions, followed lists, saves and loads, an old word unpacks with the same name, version, fields and values, and no word of a retired variant or an older version is ever packed again, by any variant.
+- After any run of extensions, followed lists, renames, saves and loads, an old word unpacks with the same name, version and values, and no word of a retired variant or an older version is ever packed again, by any variant. If the run has no rename, the word's fields are just as they were too.
 
 The check:
 - `check_continues` passes exactly when the word is as wide, each earlier version has the same id, name, number, tag and fields, each that was retired still is, and no retired variant has gained a version.
 - If it passes, every word that the earlier layout unpacks has the same variant, version and values in the later one. No word of a variant or version that was retired is packed again, by the later layout or any that's made from it.
 - A layout that was made from another by any run of extensions, followed lists, saves and loads always passes. And if a layout passes, extending and following lists could have made it from the earlier one.
+- If the check passes, and both layouts then accept the same rename, it still passes.
 
-`Layout.new`, `extend`, `follow`, `preview`, `save`, `load`, `check_continues`, `pack`, `pack_id`, `unpack` and `upgrade` always end, and never panic. `unpack` allocates nothing.
+`Layout.new`, `extend`, `follow`, `preview`, `rename_field`, `save`, `load`, `check_continues`, `pack`, `pack_id`, `unpack` and `upgrade` always end, and never panic. `unpack` allocates nothing.
 
 ### Where the proofs stop
 - They cover a text that this version of the package saved, and that reaches `load` unchanged. Storing it is up to you.
@@ -266,10 +272,11 @@ The check:
 - Which error a refusal gives, including which reason and variant a failed check names, which field and value `upgrade` names, and that `preview` gives the same error as `follow`.
 - The text of each error, of a `Room` and of `Changes`.
 - That a file with one wrong byte is refused, or else differs only in a name. One file is tried, with ten wrong bytes at each position.
-- That the first two programs above don't replace a saved layout, or lose an extension when two run at once, and that the third fails with the reason. That the fourth can be run twice, even at once, and that the fifth fails until it has been.
+- That the first two programs above don't replace a saved layout, or lose an extension when two run at once, and that the third fails with the reason. That the fourth can be run twice, even at once, and that the fifth fails until it has been. That the sixth changes only the field's name in the saved text, and that the seventh then passes.
 - That 16,384 variants take at most 50 times as long to add and retire in small calls as in one.
 - That `check_continues` takes less time than loading its two layouts, with up to 65,536 variants or fields.
 - That following a list and upgrading a word of each revised variant take at most 50 times as long as making the layout, with 262,144 variants or 65,536 fields.
+- That a rename takes less time than loading the layout, with 65,536 variants or fields, or 10,000 versions. So does a rename in each of 65,536 variants that were never revised.
 
 The tests also compare the package with a plain model, which chooses its own tags and reads words as strings of digits.
 
@@ -277,5 +284,7 @@ The tests also compare the package with a plain model, which chooses its own tag
 bench/main.stet times the calls. With up to 256 variants of three fields, `pack_id` takes about 5 ns, `pack` 25 ns, and `unpack` with three field reads 10 to 25 ns. `unpack` is a binary search, and takes about 250 ns with a million variants, which take about a second to lay out and three to load. `check_continues` reads each earlier variant once, and takes about 60 ms for that million.
 
 `follow` and `preview` go through the whole list and every version in the layout. Revising a million variants takes about two seconds, and finding no changes in them about half a second. With up to 256 variants, `upgrade` takes under 100 ns for an older version's word, and allocates one list for it.
+
+`rename_field` goes through the ids between the variant's first version and its newest. That takes about 30 ms for a million of them, and under a microsecond for a small variant that was never revised.
 
 Adding 65,536 variants one call at a time takes 25 to 350 ms. Each moves the index entries of the variants whose tags are higher, so in the worst order that time still grows with the square of their number. Add more than that in one call.
