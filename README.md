@@ -220,10 +220,10 @@ The check allows new variants, new retirements and new versions of the variants 
 | `:no_longer_retired(variant)` | It was retired, and now isn't. Or it was a retired variant's newest version, and the variant has gained another. |
 
 ## What's proved
-These hold for every word width, list of variants, word and text. The claims are in oneword.stet and proved.stet, and on the types in catalog.stet, encoding.stet and slot.stet.
+These hold for every word width, list of variants, word and text. The claims are in oneword.stet, proved.stet, catalog.stet, encoding.stet, slot.stet and room.stet.
 
 Words:
-- No word belongs to two variants, or to two versions of one, and `unpack` finds the version whenever there is one.
+- No word belongs to two variants, or to two versions of one, and `unpack` finds the one that it belongs to, if any.
 - `pack` succeeds exactly when the variant exists, isn't retired, and is given one value that fits for each field of its newest version. The word fits the layout's width, and unpacks as that version with those values.
 - A word that unpacks packs back to itself, unless it's of an older version or a retired variant.
 - A variant's tag takes the highest bits, and its fields fill the rest in their listed order. `tag_digits()` is that tag in binary, with `tag_bits` digits.
@@ -240,30 +240,32 @@ Lists and versions:
 - After a list is followed, the variants in use are exactly those listed, with the listed fields. Following them again, in any order, succeeds and changes nothing.
 - The report has just the names that were added, revised and retired, in the orders given above, and the room that's left.
 - `preview` gives the same report, and is refused just when `follow` would be. It reports no changes exactly when the list has just the variants in use, once each, with their fields.
-- A variant's versions count up from 1, each has other fields than the one before it, and all but the newest are retired. `id_of` gives the newest, and `is_in_use` is true exactly when there is one and it isn't retired.
-- `upgrade` succeeds exactly when the word's variant is in use and no value would be lost. It gives a word of the newest version, with the same value in each field that the two share, and 0 in each new one. A word that's up to date comes back unchanged.
+- A variant's versions count up from 1, each has other fields than the one before it, and all but the newest are retired. `id_of` gives the newest version's id, and `is_in_use` is true exactly when the variant exists and isn't retired.
+- `upgrade` succeeds exactly when the word's variant is in use and no value would be lost. It gives a word of the newest version, in which each field has the value of the old word's field of that name, or 0 if it had none. A word that's up to date comes back unchanged.
 
 Renames:
-- `rename_field` succeeds exactly when none of its six reasons applies, and a refused rename changes nothing. The last two only apply when no layout could be the result.
-- The field gets the new name in each version of the variant that has it, and `field(new_name)` reads the value that the old name did. No other name changes, and nor does any id, version, tag, width, position or retirement.
+- `rename_field` succeeds exactly when none of [its six reasons](#renaming-a-field) applies, and a refused rename changes nothing. An older version only stops a rename if the renamed layout couldn't be loaded.
+- The field gets the new name in each version of the variant that has it. In words of those versions, `field(new_name)` reads the value that the old name did. No other name changes, and nor does any id, version, tag, width, position or retirement.
 - After a rename, every word unpacks with the same variant, version and values, in the same order, and the room is the same.
 
 From one release of your program to the next:
 - What `save` returns always loads, with the same width, room, ids, names, versions, tags and fields, and the same ones retired.
-- If any text loads, even a damaged one, the layout is just what that text says, and all of these proofs hold for it.
-- After any run of extensions, followed lists, renames, saves and loads, an old word unpacks with the same name, version and values, and no word of a retired variant or an older version is ever packed again, by any variant. If the run has no rename, the word's fields are just as they were too.
+- If a text loads, even a damaged one, the layout is just what that text says, and these rules hold for it from then on.
+- After any run of extensions, followed lists, renames, saves and loads, an old word unpacks with the same variant, version and values. Only a rename changes what its fields are called.
+- After any such run, no word of a retired variant or an older version is packed again, by any variant.
 
 The check:
-- `check_continues` passes exactly when the word is as wide, each earlier version has the same id, name, number, tag and fields, each that was retired still is, and no retired variant has gained a version.
+- `check_continues` passes exactly when the word is as wide, each earlier version has the same id, name, version number, tag and fields, each that was retired still is, and no retired variant has gained a version.
 - If it passes, every word that the earlier layout unpacks has the same variant, version and values in the later one. No word of a variant or version that was retired is packed again, by the later layout or any that's made from it.
-- A layout that was made from another by any run of extensions, followed lists, saves and loads always passes. And if a layout passes, extending and following lists could have made it from the earlier one.
-- If the check passes, and both layouts then accept the same rename, it still passes.
+- A layout that was made from another by any run of extensions, followed lists, saves and loads always passes, as long as no field was renamed. And if a layout passes, extending and following lists could have made it from the earlier one.
+- If the check passes, and both layouts then accept the same rename, it still passes. The earlier one [may refuse that rename](#renaming-a-field).
 
 `Layout.new`, `extend`, `follow`, `preview`, `rename_field`, `save`, `load`, `check_continues`, `pack`, `pack_id`, `unpack` and `upgrade` always end, and never panic. `unpack` allocates nothing.
 
 ### Where the proofs stop
-- They cover a text that this version of the package saved, and that reaches `load` unchanged. Storing it is up to you.
-- They rely on the claims of Stet's standard library, including those about its JSON, and suppose that memory doesn't run out.
+- Your stored words are only protected if you load the latest text that was saved, unchanged. An old copy, or an edited or merged one, may load and read them differently. Storing the text is up to you, and loading one that an earlier version of this package saved is only tested.
+- Across versions, a field is known only by its name. If a list or a rename gives a dropped field's name to another field, `field` and `upgrade` treat the two as one, even if they meant different things. Renaming it back renames both.
+- The proofs rely on the claims of Stet's standard library, including those about its JSON, and suppose that memory doesn't run out.
 - A width that's out of range, as in `Field("x", n)` where n is 65, panics in your code before the call begins.
 - `field_at` checks its position as it runs, and panics if the variant has no such field.
 
