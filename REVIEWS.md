@@ -20,3 +20,24 @@ README.md or NOTES.md names each of these gaps. I saw each happen, and the worst
 6. **Following an out-of-date list retires newer variants for good.** Add scroll to A, and follow A's list. Scroll is retired, and a list that has it is refused from then on.
 7. **Some releases can't be checked after a rename.** Release move (x 4, y 4) revised to move (y 4). Follow move (x 5, y 4), and rename x to col. The check says that move's fields differ, and the release refuses the same rename.
 8. **Renaming a field in every variant of a revised layout takes quadratic time.** In a 64-bit layout whose variants were all revised by one list, it took 0.6 s for 16,384 variants, 12 s for 65,536 and 7 minutes for 262,144. Revising those 262,144 took 0.25 s. I don't count it as a bug, since the README gives the cost of each call, and few users could have so many variants.
+
+## 2027-01-07, at fc07a88
+**No bug was found.** This review looked where the one above didn't.
+
+### What I tried
+- Earlier versions of the package. I built one caller against cdf917b, 801593c, a1c5032 and this commit, and passed 2,000 layouts of 1 to 64 bits through each in turn and back to the first, extending them each time. Every saved byte and packed word matched a run of this commit alone. The two builds from before versions refuse a file with a revised variant.
+- Those layouts rewritten by jq, Node and Python, and extended by a WebAssembly build. The results were the same.
+- The README's way of checking against a release from before a rename, on 5 million small histories of up to four lists and renames. It always passed, except where the release has the field only in an older version (gap 7 above).
+- The README's four programs that write, with a kill, a full disk or an I/O error at each file call: 837 runs. The file was always the old one or the new one, none succeeded without saving, and a second run left the right file.
+- Forging or editing a `Layout`, `Encoding` or `Value` from outside, and keeping a `Value` while its layout changes. None compiles. Renaming by names borrowed from the same layout works, and so do 16 tasks that each change a copy of one.
+- 20,000 names that share 2,000 bytes, and a 1 MB name with 100,000 fields, each in under a second. Making 80,000 versions of one variant took 3 s.
+- `stet release` and `stet publish` in a copy. Both pass.
+
+### For the owner to decide
+I saw each of these happen, and the worst is first. The numbers go on from the list above.
+
+9. **Git can merge a retirement with a revision, and the retirement is lost.** From A, retire key on one branch, and widen key's code to 10 bits on another. The merge is clean and loads, and key [1, 900] packs as 0xC784. The check against A passes, as does the one at startup with the second branch's list. The check against the first branch does fail, with "key is no longer retired". This is gap 4 with no rename in it. Should the README say never to merge a saved layout?
+10. **One typo in a list retires a variant for good, and the release check passes.** In A, follow the list with key spelled Key. The report says "added Key; retired key", but a program like the README's has saved by the time that it prints this. Correcting the typo is refused, and 0x8141 no longer upgrades. Only an older copy of the file brings key back. The README warns of out-of-date lists, but doesn't say to preview a new one first.
+11. **After fields are reordered, code that goes by position swaps values with no error.** Start with move (x 4, y 4), and follow move (y 4, x 4). An unchanged `pack("move", [3, 9])` now gives 0x0139, with x 9 and y 3, and there's no way to pack by field name. `fields()` gives [3, 9] for both that word and the stored 0x0039, whose x is 3. Likewise, after a (x 4) becomes a (x 4, y 2), `field_at(1)` panics on a stored word. Readers are safe if they use `field(name)` or upgrade first.
+12. **Adding variants 129 to a call can be 200 times as slow as 128 to a call.** A million variants in a 64-bit word, each with one field of 1 to 32 bits, took 0.4 s at 1 or 128 to a call, 79 s at 129, and 10 s at 1,000. With 65,536 variants it's 13 ms against 200 ms. I don't count it as a bug, since the README says to add more than that in one call, though it only names the order as what makes this slow.
+13. **`Catalog` is public, though the README doesn't mention it, and its calls can panic.** In a development build, `retire("zz")` on a `Catalog.new(4)` does. I found no way to reach a `Layout`'s own catalog, so no stored word is at risk.
