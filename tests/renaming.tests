@@ -115,3 +115,15 @@ test "a field that only an older version has can't be renamed" {
   layout = moves([[Field("x", 4), Field("y", 4)], [Field("y", 4)]])
   expect refusal(layout, "move", "x", each("y", "z")) == :unknown_field("move", "x")
 }
+
+test "a field can't take the name of one that was dropped" {
+  var layout = Layout.new(16, [Variant("pay", [Field("user", 4)])])
+  _ = layout.follow([Variant("pay", [Field("cents", 8)])])
+  before = layout.save()
+
+  var reason = "accepted"
+  layout.rename_field("pay", "cents", "user") catch e { reason = "{e}" }
+  expect reason == "version 1 of pay has a field named user"
+  expect layout.save() == before and layout.unpack(0x0007)?.field("user") == 7
+  expect layout.upgrade(0x0007) fails :value_lost("pay", "user", 7)
+}
