@@ -196,6 +196,50 @@ pub fn readers_need_only_the_new_name(
     and value.field(field) is none
 }
 
+// A rename never makes two fields into one, or one into two. Any two fields of a variant, in any of
+// its versions, have the same name afterwards just if they did before.
+pub fn renaming_joins_no_fields(
+  take layout: Layout,
+  name: Str,
+  field: Str,
+  new_name: Str,
+) -> ProofOnly<Bool> {
+  claim result
+
+  spec before = layout.encodings()
+  layout.rename_field(name, field, new_name) catch _ { return proof_only(true) }
+  spec after = layout.encodings()
+  proof_only(
+    every a,
+    one in before {
+      every b, other in before {
+        one.name != other.name or every i, x in one.slots {
+          every j, y in other.slots {
+            (after[a].slots[i].name == after[b].slots[j].name) == (x.name == y.name)
+          }
+        }
+      }
+    },
+  )
+}
+
+// Renaming straight back is always accepted, and restores the layout.
+pub fn renaming_back_undoes_a_rename(
+  take layout: Layout,
+  name: Str,
+  field: Str,
+  new_name: Str,
+) -> Bool {
+  claim result
+
+  before = copy layout
+  layout.rename_field(name, field, new_name) catch _ { return true }
+  layout.rename_field(name, new_name, field) catch _ { return false }
+  layout.word_bits() == before.word_bits()
+    and layout.encodings() == before.encodings()
+    and layout.room() == before.room()
+}
+
 // An older version only stops a rename if no layout at all, and so none that loads, is its result.
 pub proof fn only_impossible_renames_clash(
   before: Layout,

@@ -127,3 +127,15 @@ test "a field can't take the name of one that was dropped" {
   expect layout.save() == before and layout.unpack(0x0007)?.field("user") == 7
   expect layout.upgrade(0x0007) fails :value_lost("pay", "user", 7)
 }
+
+test "renaming straight back restores the saved text, whatever versions came before" {
+  (x, y, z) = (Field("x", 1), Field("y", 1), Field("z", 2))
+  choices: List<List<Field>> = [[], [x], [y], [z], [x, y], [y, x], [x, z], [y, z]]
+  layout = moves([choices[each(0..8)], choices[each(0..8)], choices[each(0..8)]])
+  for field in ["x", "y", "z"] {
+    for new_name in ["x", "y", "z"] {
+      changed = renamed(layout, "move", field, new_name) catch _ { continue }
+      expect renamed(changed, "move", new_name, field).save() == layout.save()
+    }
+  }
+}
