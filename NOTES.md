@@ -1,9 +1,7 @@
 # Notes
 
 ## Open questions about the spec
-- **What should a rename do when an older version already has the new name?** The ticket's four refusals only look at the newest version. Two more are needed for rule 7, since the saved layout wouldn't load. Renaming y to x is refused after move (x 4, y 4) became move (y 4), as version 1 would have two fields named x. It's also refused after move (x 4) became move (y 4), as two versions in a row would be the same, and letting that load would break rule 9. So a rename can't undo one that was made by following a list.
-- **Should every such rename be refused?** The others break no rule, so they're allowed. After move (x 4) became move (y 5), renaming y to x makes the two one field: `upgrade` carries over an old x that it used to refuse, and a later rename of x changes both versions.
-- **How is a release checked if it refuses the same rename?** That matters when it has the field only in an older version, and a later list brought the field back. The check then says that the fields differ, so it has to be run before the rename.
+None.
 
 ## Rules that always hold
 1. No word is read as two variants.
@@ -18,6 +16,7 @@
 10. Bringing a word up to date never loses or changes a value. It gives a word of the newest version with the same value in each field that the two share, or it refuses.
 11. After a list is followed, the variants in use are exactly those listed, with the listed fields, and following it again changes nothing.
 12. After a field is renamed, every word unpacks with the same variant, version and values, in the same order, and the room is the same. A refused rename changes nothing.
+13. A rename never makes two fields into one, and renaming straight back always restores the saved text.
 
 ## Other rules
 - Variants get their tags in the order that they're listed, each the lowest tag of its length that's still free. Loading repeats that, so changing how tags are chosen would break rule 7.

@@ -168,7 +168,7 @@ fn main() {
 
 Make several renames in their original order, and leave out one whose variant or field was added since that release. A release that has the field only in an older version refuses the rename, so check against that one before you rename.
 
-A refused rename changes nothing, and gives the first of these that applies. The last two are looked for one version at a time, oldest first.
+A refused rename changes nothing, and gives the first of these that applies.
 
 | `RenameError` | Why the rename is refused |
 |-|-|
@@ -176,10 +176,7 @@ A refused rename changes nothing, and gives the first of these that applies. The
 | `:retired(variant)` | The variant is retired. |
 | `:unknown_field(variant, field)` | Its newest version has no such field. |
 | `:field_taken(variant, field)` | Its newest version already has a field of the new name, even if that's the same field. |
-| `:repeated_field(variant, version, field)` | That older version has both names, so it would have two fields of the new one. |
-| `:repeated_version(variant, version)` | That version would have the same fields as the one before it. |
-
-The last two would leave a layout that can't be loaded. They only arise if an older version has the new name already. In any other such case the rename is made, and the older version's field counts as the renamed one from then on, to your readers, to `upgrade` and to later renames. If it meant something else, choose another name.
+| `:field_was_used(variant, version, field)` | An older version has a field of the new name, and this is the oldest that does. The two fields would become one, so choose another name. |
 
 ## Reference
 | Call | What it does |
@@ -244,7 +241,8 @@ Lists and versions:
 - `upgrade` succeeds exactly when the word's variant is in use and no value would be lost. It gives a word of the newest version, in which each field has the value of the old word's field of that name, or 0 if it had none. A word that's up to date comes back unchanged.
 
 Renames:
-- `rename_field` succeeds exactly when none of [its six reasons](#renaming-a-field) applies, and a refused rename changes nothing. An older version only stops a rename if the renamed layout couldn't be loaded.
+- `rename_field` succeeds exactly when none of [its five reasons](#renaming-a-field) applies, and a refused rename changes nothing.
+- A rename never makes two fields into one. Renaming straight back always succeeds, and restores the saved text.
 - The field gets the new name in each version of the variant that has it. In words of those versions, `field(new_name)` reads the value that the old name did. No other name changes, and nor does any id, version, tag, width, position or retirement.
 - After a rename, every word unpacks with the same variant, version and values, in the same order, and the room is the same.
 
@@ -264,7 +262,7 @@ The check:
 
 ### Where the proofs stop
 - Your stored words are only protected if you load the latest text that was saved, unchanged. An old copy, or an edited or merged one, may load and read them differently. Storing the text is up to you, and loading one that an earlier version of this package saved is only tested.
-- Across versions, a field is known only by its name. If a list or a rename gives a dropped field's name to another field, `field` and `upgrade` treat the two as one, even if they meant different things. Renaming it back renames both.
+- Across versions, a field is known only by its name. A list that brings back a dropped field's name brings back that field, so `field` and `upgrade` treat the two as one, even if they meant different things. A rename then renames both.
 - The proofs rely on the claims of Stet's standard library, including those about its JSON, and suppose that memory doesn't run out.
 - A width that's out of range, as in `Field("x", n)` where n is 65, panics in your code before the call begins.
 - `field_at` checks its position as it runs, and panics if the variant has no such field.

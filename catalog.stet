@@ -208,7 +208,7 @@ pub fn Catalog.retire(edit self, name: Text) {
 
 // Renames the field in each of the variant's versions that has it.
 pub fn Catalog.rename_field(edit self, name: Str, field: Str, new_name: Str) {
-  proved require @has_no_clash(name, field, new_name)
+  proved require @never_had_field(name, new_name)
 
   claim @is_renamed_from(old self, name, field, new_name)
 
@@ -348,7 +348,7 @@ proof fn renaming_keeps_the_versions(
   field: Str,
   new_name: Str,
 ) {
-  require before.has_no_clash(name, field, new_name), after.size == before.encodings.size
+  require before.never_had_field(name, new_name), after.size == before.encodings.size
   require every id, was in before.encodings {
     if was.name == name {
       after[id].is_renamed_from(was, field, new_name)
@@ -494,16 +494,10 @@ pub spec fn Catalog.is_renamed_from(
     }
 }
 
-// Whether the rename would leave each version with distinct fields, and unlike the one before it.
-pub spec fn Catalog.has_no_clash(self, name: Str, field: Str, new_name: Str) -> Bool {
+// Whether no version of the variant has a field of this name.
+pub spec fn Catalog.never_had_field(self, name: Str, field: Str) -> Bool {
   every each in @encodings {
-    if each.name == name {
-      not each.has_both(field, new_name) and every older in @encodings {
-        if older.name == name and each.version == older.version + 1 {
-          not each.would_repeat(older, field, new_name)
-        }
-      }
-    }
+    each.name != name or every slot in each.slots { slot.name != field }
   }
 }
 

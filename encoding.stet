@@ -79,7 +79,7 @@ internal fn Encoding.retire(edit self) { @is_retired = true }
 
 // Does nothing if this version has no such field.
 internal fn Encoding.rename_field(edit self, field: Str, new_name: Str) {
-  proved require not @has_both(field, new_name)
+  proved require not @has_field(new_name)
 
   claim @is_renamed_from(old self, field, new_name)
 
@@ -218,18 +218,6 @@ pub spec fn Encoding.is_renamed_from(self, before: Encoding, field: Str, new_nam
   @is_laid_out_like(before)
     and @is_retired == before.is_retired
     and every at, slot in @slots { slot.name == before.slots[at].name_after(field, new_name) }
-}
-
-internal spec fn Encoding.has_both(self, a: Str, b: Str) -> Bool {
-  (any slot in @slots { slot.name == a }) and any slot in @slots { slot.name == b }
-}
-
-// Whether the rename would give the two the same fields.
-internal spec fn Encoding.would_repeat(self, other: Encoding, field: Str, new_name: Str) -> Bool {
-  @slots.size == other.slots.size and every at, slot in @slots {
-    slot.bits == other.slots[at].bits
-      and slot.name_after(field, new_name) == other.slots[at].name_after(field, new_name)
-  }
 }
 
 // Whether this is the version after the other, and has other fields.

@@ -188,7 +188,7 @@ pub fn Layout.preview(self, variants: [Variant]) -> Changes fails LayoutError {
 }
 
 // Gives a field a new name in every version of the named variant that has it. No version is made,
-// and no bit moves. If it fails, the layout is as it was.
+// and no bit moves. No version may have the new name already. If it fails, the layout is as it was.
 pub fn Layout.rename_field(edit self, name: Str, field: Str, new_name: Str) fails RenameError {
   claim never panics
   claim terminates

@@ -2,7 +2,7 @@
 
 import ./catalog {
   fields_fix_the_tags, listed_variants_fit, names_fix_the_versions, next_version_differs,
-  variants_fix_the_layout, versions_rise,
+  variants_fix_the_layout,
 }
 import ./continuity { retired_ids_stay }
 import ./encoding { Encoding, fields_fix_the_slots, fields_fix_the_word }
@@ -223,7 +223,7 @@ pub fn renaming_joins_no_fields(
   )
 }
 
-// Renaming straight back is always accepted, and restores the layout.
+// Renaming straight back is always accepted, and restores the layout and its saved text.
 pub fn renaming_back_undoes_a_rename(
   take layout: Layout,
   name: Str,
@@ -238,34 +238,7 @@ pub fn renaming_back_undoes_a_rename(
   layout.word_bits() == before.word_bits()
     and layout.encodings() == before.encodings()
     and layout.room() == before.room()
-}
-
-// An older version only stops a rename if no layout at all, and so none that loads, is its result.
-pub proof fn only_impossible_renames_clash(
-  before: Layout,
-  after: Layout,
-  name: Str,
-  field: Str,
-  new_name: Str,
-) {
-  require field != new_name, after.is_renamed_from(before, name, field, new_name)
-
-  claim before.catalog.has_no_clash(name, field, new_name)
-
-  versions_rise(after.catalog)
-  prove every j, each in before.encodings() {
-    every i, older in before.encodings() {
-      if each.name == name and older.name == name and each.would_repeat(older, field, new_name) {
-        after.encodings()[j].slots == after.encodings()[i].slots
-      }
-    }
-  } by {
-    fields_fix_the_slots(
-      after.encodings()[j],
-      after.encodings()[i],
-      variant_of(after.encodings()[j]),
-    )
-  }
+    and layout.save() == before.save()
 }
 
 // If the check passed before a rename, it passes once both layouts have had that rename.

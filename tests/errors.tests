@@ -72,9 +72,9 @@ test "a rename that clashes with an older version says which" {
   x = Field("x", 4)
   y = Field("y", 4)
   expect rename_refusal(moves([[x, y], [y]]), "move", "y", "x")
-    == "version 1 of move would have two fields named x"
-  expect rename_refusal(moves([[x], [y]]), "move", "y", "x")
-    == "version 2 of move would have the same fields as the one before it"
+    == "version 1 of move has a field named x"
+  expect rename_refusal(moves([[], [x], [y]]), "move", "y", "x")
+    == "version 2 of move has a field named x"
 }
 
 fn load_refusal(from: Str, to: Str) -> Text {

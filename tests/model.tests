@@ -104,21 +104,17 @@ fn Model.rename_field(edit self, name: Str, field: Str, new_name: Str) {
   if not names.has(field) { fail RenameError.unknown_field(name, field) }
   if names.has(new_name) { fail RenameError.field_taken(name, new_name) }
 
-  var renamed = copy self
-  for edit known in renamed.known {
+  for at, known in @versions(name) {
+    if known.variant.fields.any(each => each.name == new_name) {
+      fail RenameError.field_was_used(name, at + 1, new_name)
+    }
+  }
+
+  for edit known in @known {
     for edit each in known.variant.fields {
       if known.variant.name == name and each.name == field { each.name = new_name }
     }
   }
-
-  // What's left has to be something that lists could have made.
-  versions = renamed.versions(name).map(known => known.variant.fields)
-  for at, fields in versions {
-    if has_repeats(fields) { fail RenameError.repeated_field(name, at + 1, new_name) }
-    if at > 0 and fields == versions[at - 1] { fail RenameError.repeated_version(name, at + 1) }
-  }
-
-  self = renamed
 }
 
 fn has_repeats(fields: [Field]) -> Bool { Set.of(fields.map(each => each.name)).size < fields.size }

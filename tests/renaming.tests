@@ -89,26 +89,37 @@ test "a layout continues one from before a rename once that has the same rename"
 
 test "a rename can't give an older version two fields of one name" {
   layout = moves([[Field("y", 3)], [Field("x", 4), Field("y", 4)], [Field("y", 4)]])
-  expect refusal(layout, "move", "y", "x") == :repeated_field("move", 2, "x")
+  expect refusal(layout, "move", "y", "x") == :field_was_used("move", 2, "x")
   expect Layout.load(layout.save().replace(`"y"`, `"x"`)) fails :impossible(:repeated_field(..))
 }
 
 test "a rename can't make two versions in a row the same" {
   var layout = moves([[Field("x", 4)], [Field("y", 4)]])
   if each(false, true) { _ = layout.follow([Variant("move", [Field("y", 5)])]) }
-  expect refusal(layout, "move", "y", "x") == :repeated_version("move", 2)
+  expect refusal(layout, "move", "y", "x") == :field_was_used("move", 1, "x")
   expect Layout.load(layout.save().replace(`"y"`, `"x"`)) fails :wrong_versions("move")
 }
 
-test "a rename can make two versions the same if another is between them" {
-  layout = renamed(moves([[Field("x", 4)], [], [Field("y", 4)]]), "move", "y", "x")
-  expect layout.save() == moves([[Field("x", 4)], [], [Field("x", 4)]]).save()
+test "a dropped field's name is refused, whichever versions came between" {
+  layout =
+    each(moves([[Field("x", 4)], [], [Field("y", 4)]]), moves([[Field("x", 4)], [Field("y", 5)]]))
+  expect refusal(layout, "move", "y", "x") == :field_was_used("move", 1, "x")
+  expect layout.upgrade(0x0003) fails :value_lost("move", "x", 3)
 }
 
-test "a field that takes a dropped field's name becomes that field" {
-  layout = moves([[Field("x", 4)], [Field("y", 5)]])
-  expect layout.upgrade(0x0003) fails :value_lost("move", "x", 3)
-  expect renamed(layout, "move", "y", "x").upgrade(0x0003) == 0x0023
+test "the oldest version with the new name is given, and another variant's names are free" {
+  (y, jump) = (Field("y", 4), Variant("jump", [Field("z", 4)]))
+  var layout = Layout.new(16, [Variant("move", [Field("x", 4), y]), jump])
+  _ = layout.follow([Variant("move", [Field("x", 5), y]), jump])
+  _ = layout.follow([Variant("move", [y]), jump])
+  expect refusal(layout, "move", "y", "x") == :field_was_used("move", 1, "x")
+  expect refusal(layout, "move", "w", "x") == :unknown_field("move", "w")
+  expect renamed(renamed(layout, "move", "y", "z"), "move", "z", "y").save() == layout.save()
+}
+
+test "a saved layout in which a rename joined two fields still loads" {
+  saved = moves([[Field("x", 4)], [Field("y", 5)]]).save().replace(`"y"`, `"x"`)
+  expect Layout.load(saved).save() == saved and Layout.load(saved).upgrade(0x0003) == 0x0023
 }
 
 test "a field that only an older version has can't be renamed" {
