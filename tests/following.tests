@@ -124,3 +124,9 @@ test "the changes can be printed" {
   expect "{widened().preview(variants)}" == "no changes; {room}"
   expect "{widened().preview([])}" == "retired click, key, scroll; {room}"
 }
+
+test "packing by an older version's id doesn't call the variant retired" {
+  values: List<u64> = each([1, 65], [])
+  refusal = "{widened().pack_id(1, values)}" catch e { "{e}" }
+  expect refusal == "version 1 of key was replaced, and the newest is version 2"
+}
