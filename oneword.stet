@@ -246,6 +246,7 @@ pub fn Layout.pack(self, name: Str, values: [u64]) -> u64 fails PackError {
   claim never panics
   claim terminates
   claim succeeds == any each in @encodings() { each.name == name and each.accepts(values) }
+  claim (fails :retired(_)) == (@id_of(name) is not none and not @is_in_use(name))
 
   id = @id_of(name) else fail :unknown_name(name)
   @pack_id(id, values)
@@ -256,6 +257,9 @@ pub fn Layout.pack_id(self, id: Id, values: [u64]) -> u64 fails PackError {
   claim never panics
   claim terminates
   claim succeeds == (0 <= id < @encodings().size and @encodings()[id].accepts(values))
+  claim (fails :retired(_))
+    == (0 <= id < @encodings().size and not @is_in_use(@encodings()[id].name))
+
   claim if succeeds {
     result < 1 << @word_bits() and @encodings()[id].holds(result, values)
   }
