@@ -17,6 +17,7 @@ None.
 11. After a list is followed, the variants in use are exactly those listed, with the listed fields, and following it again changes nothing.
 12. After a field is renamed, every word unpacks with the same variant, version and values, in the same order, and the room is the same. A refused rename changes nothing.
 13. A rename never makes two fields into one, and renaming straight back always restores the saved text.
+14. Packing calls a variant retired only if it's no longer in use.
 
 ## Other rules
 - Variants get their tags in the order that they're listed, each the lowest tag of its length that's still free. Loading repeats that, so changing how tags are chosen would break rule 7.
@@ -25,7 +26,6 @@ None.
 - A name can be any text, and names are compared byte for byte.
 - Retiring a variant that's already retired does nothing. A variant can't be added and retired in one call.
 - A list with several faults is refused for its first variant with a repeated name, a retired name or a repeated field, in that order. What doesn't fit comes after those.
-- Packing by an older version's id is refused as `retired`, with the variant's name, even if the variant is in use.
 - When a retired variant has gained a version, the check finds that at the variant's newest id in the earlier layout. It does so even if the variant has been retired again.
 - A saved variant has a `version` member from version 2 on. A name that's repeated without one is refused as taken.
 - A file is refused if its versions don't count up from 1, or if a version has the same fields as the one before it, since no list could have made that.

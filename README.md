@@ -119,7 +119,9 @@ fn main() -> u8 {
 
 A new name is added, and a variant in use that isn't listed is retired. One whose fields differ, in names, order or widths, is revised: it gets a new version, with a new id and tag, under the same name. Added and revised variants get those in the list's order, and otherwise order doesn't matter. `follow` refuses repeated names or fields, and what doesn't fit, with the same `LayoutError` as `extend`. It refuses a retired name with `:retired(variant)`.
 
-Versions count from 1, and going back to earlier fields makes one more. In `pack`, `id_of` and `extend`'s `retire`, a name means its newest version, so look ids up again after you follow a list. An older version counts as retired, and keeps its id, its tag and the room that it used. Its words still unpack, with that version's own fields.
+Versions count from 1, and going back to earlier fields makes one more. In `pack`, `id_of` and `extend`'s `retire`, a name means its newest version, so look ids up again after you follow a list. `pack_id` refuses an older version's id with `:replaced(variant, version, newest_version)`, whatever the values are. Once the variant is retired, it refuses each of its ids with `:retired(variant)`.
+
+An older version keeps its id, its tag and the room that it used. Its words still unpack, with that version's own fields. It counts as retired when it's unpacked, saved or checked, even while its variant is in use.
 
 `upgrade` turns a stored word into one of its variant's newest version, so that your readers only have to know that one. It matches fields by name, whatever versions came between, and a new field is 0. To it, a field that's renamed only in your list is one that's gone and one that's new, so [rename it in the layout](#renaming-a-field) first.
 
@@ -222,6 +224,7 @@ These hold for every word width, list of variants, word and text. The claims are
 Words:
 - No word belongs to two variants, or to two versions of one, and `unpack` finds the one that it belongs to, if any.
 - `pack` succeeds exactly when the variant exists, isn't retired, and is given one value that fits for each field of its newest version. The word fits the layout's width, and unpacks as that version with those values.
+- `pack` and `pack_id` call a variant retired exactly when it's no longer in use. While it's in use, an older version's id is refused as replaced, with the variant's name, that version and the newest.
 - A word that unpacks packs back to itself, unless it's of an older version or a retired variant.
 - A variant's tag takes the highest bits, and its fields fill the rest in their listed order. `tag_digits()` is that tag in binary, with `tag_bits` digits.
 - `field_at` returns the number in that field's bits, and so does `(word & mask) >> shift`. `field(name)` returns the field of that name, and none only if there isn't one.
@@ -269,7 +272,7 @@ The check:
 
 ## What's only tested
 - That files from an earlier version of this package still load, and that the JSON keeps its member names and its spacing. The tests pin saved layouts of 8, 32 and 64 bits, one of 16 bits with a revised variant, and the meaning of some of their words.
-- Which error a refusal gives, including which reason and variant a failed check names, which field and value `upgrade` names, and that `preview` gives the same error as `follow`.
+- Which error a refusal gives, apart from packing's `:retired` and `:replaced`. That includes which reason and variant a failed check names, which field and value `upgrade` names, and that `preview` gives the same error as `follow`.
 - The text of each error, of a `Room` and of `Changes`.
 - That a file with one wrong byte is refused, or else differs only in a name. One file is tried, with ten wrong bytes at each position.
 - That the first two programs above don't replace a saved layout, or lose an extension when two run at once, and that the third fails with the reason. That the fourth can be run twice, even at once, and that the fifth fails until it has been. That the sixth changes only the field's name in the saved text, and that the seventh then passes.

@@ -31,6 +31,7 @@ pub type PackError =
   | unknown_name(variant: Text)
   | unknown_id(id: Int)
   | retired(variant: Text)
+  | replaced(variant: Text, version: Int, newest_version: Int)
   | wrong_count(variant: Text, expected: Int, given: Int)
   | too_large(variant: Text, field: Text, value: u64, max_value: u64)
 
@@ -40,6 +41,8 @@ PackError is Shown {
       :unknown_name(variant) => "no variant is named {variant}"
       :unknown_id(id) => "no variant has the id {id}"
       :retired(variant) => "{variant} is retired"
+      :replaced(variant, version, newest_version) =>
+        "version {version} of {variant} was replaced, and the newest is version {newest_version}"
       :wrong_count(variant, expected, given) =>
         "{variant} takes {expected.with_noun("value", "values")}, but was given {given}"
       :too_large(variant, field, value, max_value) =>
@@ -132,13 +135,14 @@ pub fn Encoding.tag_digits(self) -> Text {
 }
 
 internal fn Encoding.pack(self, values: [u64]) -> u64 fails PackError {
+  proved require not @is_retired
+
   claim succeeds == @accepts(values)
   claim if succeeds { @block.has(result) }
   claim if succeeds {
     every i, slot in @slots { slot.read_from(result) == values[i] }
   }
 
-  if @is_retired { fail :retired(@name) }
   if values.size != @slots.size { fail :wrong_count(@name, @slots.size, values.size) }
 
   var word = @block.first

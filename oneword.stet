@@ -252,7 +252,7 @@ pub fn Layout.pack(self, name: Str, values: [u64]) -> u64 fails PackError {
   @pack_id(id, values)
 }
 
-// The same as `pack`, without the cost of looking up a name.
+// The same as `pack`, without the cost of looking up a name. An older version's id is refused.
 pub fn Layout.pack_id(self, id: Id, values: [u64]) -> u64 fails PackError {
   claim never panics
   claim terminates
@@ -260,11 +260,25 @@ pub fn Layout.pack_id(self, id: Id, values: [u64]) -> u64 fails PackError {
   claim (fails :retired(_))
     == (0 <= id < @encodings().size and not @is_in_use(@encodings()[id].name))
 
+  claim if @encodings().get(id) is some(older) and older.is_retired {
+    every newest in @encodings() {
+      if newest.name == older.name and not newest.is_retired {
+        fails :replaced(older.name, older.version, newest.version)
+      }
+    }
+  }
+
   claim if succeeds {
     result < 1 << @word_bits() and @encodings()[id].holds(result, values)
   }
 
   found = @catalog.encodings.get(id) else fail :unknown_id(id)
+  if found.is_retired {
+    newest = @catalog.newest(found.name) else panic("each name has a newest version")
+    if newest.is_retired { fail :retired(found.name) }
+    fail :replaced(found.name, found.version, newest.version)
+  }
+
   found.pack(values)
 }
 

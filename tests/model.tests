@@ -177,11 +177,15 @@ fn expect_same_reading(layout: Layout, model: Model, word: u64) {
   expect by_hand == word
 
   if model.has_retired(value.name()) {
-    expect layout.pack(value.name(), value.fields()) fails :retired(_)
-  }
-
-  if known.is_retired {
-    expect layout.pack_id(value.id, value.fields()) fails :retired(_)
+    expect layout.pack(value.name(), value.fields()) fails :retired(value.name())
+    expect layout.pack_id(value.id, value.fields()) fails :retired(value.name())
+  } else if known.is_retired {
+    newest = model.versions(value.name()).size
+    expect layout.pack_id(value.id, value.fields()) fails :replaced(
+      value.name(),
+      value.version(),
+      newest,
+    )
   } else {
     expect layout.pack(value.name(), value.fields()) == word
   }
