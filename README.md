@@ -277,6 +277,7 @@ The check:
 - That a file with one wrong byte is refused, or else differs only in a name. One file is tried, with ten wrong bytes at each position.
 - That the first two programs above don't replace a saved layout, or lose an extension when two run at once, and that the third fails with the reason. That the fourth can be run twice, even at once, and that the fifth fails until it has been. That the sixth changes only the field's name in the saved text, and that the seventh then passes.
 - That 16,384 variants take at most 50 times as long to add and retire in small calls as in one.
+- That a larger batch takes at most five times as long as any smaller one to add the same variants, and gives the same saved text. That's tried with 65,536 variants in five orders of widths, at seven sizes of batch, and with 262,144 of drawn widths, at four.
 - That `check_continues` takes less time than loading its two layouts, with up to 65,536 variants or fields.
 - That following a list and upgrading a word of each revised variant take at most 50 times as long as making the layout, with 262,144 variants or 65,536 fields.
 - That a rename takes less time than loading the layout, with 65,536 variants or fields, or 10,000 versions. So does a rename in each of 65,536 variants that were never revised.
@@ -290,4 +291,4 @@ bench/main.stet times the calls. With up to 256 variants of three fields, `pack_
 
 `rename_field` goes through the ids between the variant's first version and its newest. That takes about 30 ms for a million of them, and under a microsecond for a small variant that was never revised.
 
-Adding 65,536 variants one call at a time takes 25 to 350 ms. Each moves the index entries of the variants whose tags are higher, so in the worst order that time still grows with the square of their number. Add more than that in one call.
+Adding 65,536 variants one call at a time takes 25 to 350 ms. Each call moves the index entries of the variants whose tags are higher than a new one's, so in the worst order that time still grows with the square of the number of variants. A call moves each entry at most once, however many variants it adds, so add more than that in batches, as large as you like.

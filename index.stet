@@ -5,23 +5,15 @@
 import ./catalog { Catalog }
 import ./encoding { Encoding }
 
-// An insertion moves the entries after it, and this many cost about as much as sorting them all.
-const max_insertions = 128
-
 data Entry { first_word: u64, id: Size }
 
 pub type Index { entries: List<Entry> }
-  claim every j in 0..@entries.size {
-    every i in 0..j { @entries[i].first_word <= @entries[j].first_word }
-  }
+  claim are_in_order(@entries)
 
 pub fn Index.new(encodings: [Encoding]) -> Index {
   claim result.covers(encodings)
 
-  var entries =
-    List.filled_by(encodings.size, id => Entry { first_word: encodings[id].block.first, id })
-  entries.sort_by(entry => entry.first_word)
-  Index { entries }
+  Index { entries: sorted_entries(encodings, 0) }
 }
 
 // Adds the encodings from the id `first_new` on.
@@ -30,16 +22,7 @@ pub fn Index.extend(edit self, encodings: [Encoding], first_new: Size) {
 
   claim @covers(encodings)
 
-  if encodings.size - first_new > max_insertions {
-    self = Index.new(encodings)
-    return
-  }
-
-  for id in first_new..encodings.size {
-    first_word = encodings[id].block.first
-    at = @entries.partition_point(entry => entry.first_word <= first_word)
-    @entries.insert(at, Entry { first_word, id })
-  }
+  merge(edit @entries, sorted_entries(encodings, first_new))
 }
 
 pub fn Index.find(self, catalog: Catalog, word: u64) -> Size? {
@@ -53,6 +36,77 @@ pub fn Index.find(self, catalog: Catalog, word: u64) -> Size? {
 
   id = @entries[after - 1].id
   if word <= catalog.encodings[id].block.last { id } else { none }
+}
+
+// Returns an entry for each encoding from the id `first` on.
+fn sorted_entries(encodings: [Encoding], first: Size) -> List<Entry> {
+  proved require first <= encodings.size
+
+  claim are_in_order(result)
+  claim every entry in result {
+    entry.id < encodings.size and encodings[entry.id].block.first == entry.first_word
+  }
+
+  claim every id in first..encodings.size {
+    any entry in result { entry.id == id }
+  }
+
+  var entries = List.filled_by(encodings.size - first, at => Entry {
+    first_word: encodings[first + at].block.first,
+    id: first + at,
+  })
+
+  entries.sort_by(entry => entry.first_word)
+  entries
+}
+
+// Works down from the top, so an old entry moves at most once, and only if a new one goes below it.
+// So a batch never moves more entries than adding its parts in turn would.
+fn merge(edit entries: List<Entry>, added: [Entry]) {
+  proved require are_in_order(entries) and are_in_order(added)
+
+  claim are_in_order(entries)
+  claim every entry in entries { (old entries).has(entry) or added.has(entry) }
+  claim every entry in old entries { entries.has(entry) }
+  claim every entry in added { entries.has(entry) }
+
+  spec before = entries
+  var unmoved = entries.size
+  entries.extend(added)
+  for rank, entry in reverse added {
+    // First come the unmoved entries, then a gap for the `rank` that are left, and then the merged.
+    invariant unmoved <= before.size and entries.size == before.size + added.size
+    invariant every i in 0..unmoved { entries[i] == before[i] }
+    invariant every j in unmoved + rank..entries.size {
+      (every i in unmoved + rank..j { entries[i].first_word <= entries[j].first_word })
+        and (unmoved == 0 or before[unmoved - 1].first_word <= entries[j].first_word)
+        and (rank == 0 or added[rank - 1].first_word <= entries[j].first_word)
+    }
+
+    invariant every j in unmoved + rank..entries.size {
+      before.has(entries[j]) or added.has(entries[j])
+    }
+
+    invariant every i in unmoved..before.size {
+      any j in unmoved + rank..entries.size { entries[j] == before[i] }
+    }
+
+    invariant every i in rank..added.size {
+      any j in unmoved + rank..entries.size { entries[j] == added[i] }
+    }
+
+    at = entries[..unmoved].partition_point(each => each.first_word <= entry.first_word)
+    entries.copy_items(at, at + rank + 1, unmoved - at)
+    entries[at + rank] = entry
+    prove every i in at..unmoved { entries[i + rank + 1] == before[i] }
+    unmoved = at
+  }
+}
+
+spec fn are_in_order(entries: [Entry]) -> Bool {
+  every j in 0..entries.size {
+    every i in 0..j { entries[i].first_word <= entries[j].first_word }
+  }
 }
 
 // Whether there's an entry for each encoding, and for nothing else.
