@@ -1,8 +1,8 @@
 #!/bin/sh
 # Builds the programs in README.md as a user would. Checks that those that save a layout can't lose
 # one, that the third catches one that doesn't continue the last release's, that the fourth can be
-# run twice, that the fifth catches a layout that doesn't match its list, and that the last two
-# rename a field and check the result against an earlier release.
+# run twice and retires only what it means to, that the fifth catches a layout that doesn't match
+# its list, and that the last two rename a field and check the result against an earlier release.
 set -eu
 
 package=$PWD
@@ -41,6 +41,8 @@ example 2 | build add_scroll
 example 2 | sed 's/"scroll"/"zoom"/' | build add_zoom
 example 3 | build check
 example 4 | build follow
+example 4 | sed 's/Variant("key"/Variant("Key"/' | build follow_typo
+example 2 | sed 's/add: .*/add: [Variant("zoom", [Field("by", 4)]), Variant("pause")])/' | build add_two
 example 5 | build start
 example 6 | build rename
 example 7 | build check_renamed
@@ -124,6 +126,27 @@ for round in $(seq 20); do
     break
   fi
 done
+
+# Runs a program that follows a list, which must refuse to retire just the names that come after it.
+refuses_to_retire() {
+  program=$1
+  shift
+  cp events.json before.json
+  code=0
+  "./$program" > follow.out 2> follow.err || code=$?
+  [ $code = 1 ] && [ ! -s follow.out ] || report "$program didn't refuse to retire $*"
+  [ "$(sed -n "s/^won't retire //p" follow.err)" = "$(printf '%s\n' "$@")" ] ||
+    report "$program didn't name just $*"
+  cmp -s events.json before.json || report "$program changed the layout, with $* not in its list"
+}
+
+cp first.json events.json
+refuses_to_retire follow_typo key
+if grep -q quit follow.err; then report "quit was named, though it's meant to be retired"; fi
+
+cp first.json events.json
+./add_two > /dev/null
+refuses_to_retire follow zoom pause
 
 cp followed.json events.json
 cp first.json released.json
