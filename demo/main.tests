@@ -22,3 +22,8 @@ test "the second release reads the first one's log" {
       9000 is quit [], version 1
     """
 }
+
+test "the second release doesn't retire a variant that its list leaves out" {
+  newer = Layout.new(16, [Variant("Key"), Variant("quit"), Variant("zoom")])
+  with Console = FakeStdout.new() { expect second_release(newer.save()) fails _ }
+}

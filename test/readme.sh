@@ -42,10 +42,34 @@ example 2 | sed 's/"scroll"/"zoom"/' | build add_zoom
 example 3 | build check
 example 4 | build follow
 example 4 | sed 's/Variant("key"/Variant("Key"/' | build follow_typo
-example 2 | sed 's/add: .*/add: [Variant("zoom", [Field("by", 4)]), Variant("pause")])/' | build add_two
 example 5 | build start
 example 6 | build rename
 example 7 | build check_renamed
+
+# Changes events.json by its arguments: +NAME adds a variant, +NAME:BITS one with a field, and -NAME
+# retires one. The argument "new" first replaces the layout with an empty one.
+build change <<'END'
+import io
+import local/oneword { Field, Layout, Variant }
+
+fn main() {
+  var layout = Layout.load(io.read("events.json"))
+  for arg in Env.args() {
+    word = "{arg}"
+    if word == "new" {
+      layout = Layout.new(16, [])
+    } else if word.strip_prefix("-") is some(name) {
+      _ = layout.extend(retire: [name])
+    } else if word.strip_prefix("+") is some(variant) {
+      parts = variant.split(':').list()
+      fields = parts[1..].map(bits => Field("by", bits.to_int() else 0))
+      _ = layout.extend(add: [Variant(parts[0], fields)])
+    }
+  }
+
+  io.save("events.json", layout.save())
+}
+END
 
 [ "$(./create)" = "8141 is key [1, 65]" ] || report "the first program printed something else"
 [ "$(./add_scroll)" = "24575 of 65536 words free, for a payload of up to 14 bits" ] ||
@@ -145,8 +169,37 @@ refuses_to_retire follow_typo key
 if grep -q quit follow.err; then report "quit was named, though it's meant to be retired"; fi
 
 cp first.json events.json
-./add_two > /dev/null
+./change +zoom:4 +pause
 refuses_to_retire follow zoom pause
+
+# None of these is in the list, and each may be absent, in use or retired. Only quit may go.
+for mix in $(seq 0 242); do
+  changes=new
+  unmeant=
+  digits=$mix
+  for name in Key qui quit quitting zoom; do
+    case $((digits % 3)) in
+      1)
+        changes="$changes +$name"
+        [ $name = quit ] || unmeant="$unmeant $name"
+        ;;
+      2) changes="$changes +$name -$name" ;;
+    esac
+    digits=$((digits / 3))
+  done
+
+  ./change $changes
+  if [ -n "$unmeant" ]; then
+    refuses_to_retire follow $unmeant
+  else
+    ./follow > /dev/null && ./start || report "the list wasn't followed after $changes"
+  fi
+done
+
+# These are too many for one line of the log.
+cp first.json events.json
+./change $(seq -f +variant_%g 500)
+refuses_to_retire follow $(seq -f variant_%g 500)
 
 cp followed.json events.json
 cp first.json released.json
