@@ -67,7 +67,7 @@ If events.json was edited, or was extended from an old copy, this exits with 1 a
 The check knows only the two layouts that it's given. It can't tell whether released.json is really your last release's, or was edited too. Nor does it protect words that were stored with some other layout, such as one from a branch or from between two releases, unless you check against that one as well.
 
 ## Following your list
-If your variants are listed in your source, `follow` works out what to add, revise and retire. This program updates the events.json that the first one made, and can be run again and again:
+If your variants are listed in your source, `follow` works out what to add, revise and retire. **Retiring is for good,** and `follow` retires whatever is left out, even by a typo or because the list is out of date. So name the variants that you mean to retire, and save nothing if any other would go. This program updates the events.json that the first one made, and can be run again and again:
 
 ```stet
 import io
@@ -79,24 +79,40 @@ const variants: List<Variant> = [
   Variant("scroll", [Field("lines", 12)]),
 ]
 
-fn main() {
+const to_retire: List<Text> = ["quit"]
+
+data WouldRetire { names: List<Text> }
+
+fn main() -> u8 {
   var report = ""
   io.update("events.json", saved => {
     // Starting afresh when the file is missing would give out the old tags again.
     var layout = Layout.load(saved else fail io.error("events.json", :missing))
-    report = "{layout.follow(variants)}"
+    changes = layout.follow(variants)
+
+    // Check inside the update, so that no other run can add a variant before the save.
+    others = changes.retired.filter(name => not to_retire.has(name))
+    if not others.is_empty() { fail WouldRetire { names: others } }
+
+    report = "{changes}"
     layout.save().into_bytes()
-  })
+  }) catch WouldRetire { names } {
+    for name in names { Log.line("won't retire {name}") }
+    return 1
+  }
 
   // This begins "added scroll; revised key; retired quit", and on a second run "no changes".
   Console.print(report)
 
   word = Layout.load(io.read("events.json")).upgrade(0x8141)
   Console.print("8141 is now {word.hex(4)}")  // 8141 is now c441
+  0
 }
 ```
 
-**Following an out-of-date list retires newer variants for good.** If an old build or branch lists no scroll, following its list retires scroll, and no later list can bring it back. It also revises variants back to their old fields, which uses up room. So follow your list once for each release, and at startup only check that there's nothing to change:
+With key spelled Key, it prints `won't retire key`, exits with 1 and leaves the file as it was.
+
+**An out-of-date list can still revise variants back to their old fields,** which uses up room. So follow your list once for each release, and at startup only check that there's nothing to change:
 
 ```stet
 import io
@@ -275,7 +291,7 @@ The check:
 - Which error a refusal gives, apart from packing's `:retired` and `:replaced`. That includes which reason and variant a failed check names, which field and value `upgrade` names, and that `preview` gives the same error as `follow`.
 - The text of each error, of a `Room` and of `Changes`.
 - That a file with one wrong byte is refused, or else differs only in a name. One file is tried, with ten wrong bytes at each position.
-- That the first two programs above don't replace a saved layout, or lose an extension when two run at once, and that the third fails with the reason. That the fourth can be run twice, even at once, and that the fifth fails until it has been. That the sixth changes only the field's name in the saved text, and that the seventh then passes.
+- That the first two programs above don't replace a saved layout, or lose an extension when two run at once, and that the third fails with the reason. That the fourth can be run twice, even at once, and retires only quit, or else names every other variant that would go and changes nothing. That the fifth fails until the fourth has been run. That the sixth changes only the field's name in the saved text, and that the seventh then passes.
 - That 16,384 variants take at most 50 times as long to add and retire in small calls as in one.
 - That a larger batch takes at most five times as long as any smaller one to add the same variants, and gives the same saved text. That's tried with 65,536 variants in five orders of widths, at seven sizes of batch, and with 262,144 of drawn widths, at four.
 - That `check_continues` takes less time than loading its two layouts, with up to 65,536 variants or fields.

@@ -29,6 +29,8 @@ fn first_release() -> (Text, List<u64>) {
   (layout.save(), [layout.pack("click", [200, 100]), layout.pack("key", [1, 65])])
 }
 
+data WouldRetire { names: List<Text> }
+
 // Starts from the saved layout. Calling Layout.new with the new list could give old tags away.
 fn second_release(saved: Str) -> Layout {
   var layout = Layout.load(saved)
@@ -37,6 +39,9 @@ fn second_release(saved: Str) -> Layout {
     Variant("key", [Field("modifiers", 4), Field("code", 10)]),
     Variant("quit"),
   ])
+
+  // This release means to retire nothing. A typo in the list would retire a variant for good.
+  if not changes.retired.is_empty() { fail WouldRetire { names: changes.retired } }
 
   Console.print("Release 2: {changes}")
   print_layout(layout)

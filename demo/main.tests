@@ -25,5 +25,5 @@ test "the second release reads the first one's log" {
 
 test "the second release doesn't retire a variant that its list leaves out" {
   newer = Layout.new(16, [Variant("Key"), Variant("quit"), Variant("zoom")])
-  with Console = FakeStdout.new() { expect second_release(newer.save()) fails _ }
+  expect second_release(newer.save()) fails WouldRetire { names: ["Key", "zoom"] }
 }
