@@ -30,12 +30,16 @@ git config user.email tester@example.com
 
 awk '/^```/ { inside = /gitattributes/; next } inside' "$package/README.md" > .gitattributes
 ../change create
+cp events.json released.json
 git add .
 git commit -qm base
 
-for change in retire_key widen_key follow_list swap_fields; do
+# Each change has a branch, which also releases it.
+changes="add_pause add_zoom rename_x retire_click retire_quit retire_key widen_key follow_list swap_fields"
+for change in $changes; do
   git checkout -qb $change base
   ../change $change
+  cp events.json released.json
   git commit -qam $change
 done
 
@@ -51,19 +55,20 @@ merge() {
   git merge --no-edit "$2" > ../git.log 2>&1
 }
 
-# The merge must stop at the layout, and leave it as the first branch had it.
-conflicts() {
-  if merge "$1" "$2" || [ "$(git diff --name-only --diff-filter=U)" != events.json ]; then
-    report "merging $2 into $1 didn't stop at events.json"
-  elif ! git show "$1:events.json" | cmp -s - events.json; then
-    report "merging $2 into $1 changed events.json"
-  fi
-}
+# Whatever two branches changed, the merge stops at both files, and leaves them as ours had them.
+for ours in $changes; do
+  for theirs in $changes; do
+    [ $ours != $theirs ] || continue
+    merge $ours $theirs || true
+    if [ "$(git diff --name-only --diff-filter=U | tr '\n' ' ')" != "events.json released.json " ]; then
+      report "merging $theirs into $ours didn't stop at both layouts"
+    elif ! git diff --quiet $ours; then
+      report "merging $theirs into $ours changed a layout"
+    fi
+  done
 
-conflicts retire_key widen_key
-conflicts swap_fields follow_list
-
-merge other_work widen_key && git diff --quiet widen_key -- events.json ||
-  report "a layout that only one branch changed wasn't merged cleanly"
+  merge other_work $ours && git diff --quiet $ours -- events.json released.json ||
+    report "$ours wasn't merged cleanly, though no other branch changed the layout"
+done
 
 exit $status

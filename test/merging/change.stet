@@ -19,6 +19,11 @@ fn main() {
 
   var layout = Layout.load(io.read("events.json"))
   match "{change}" {
+    "add_pause" => _ = layout.extend(add: [Variant("pause")])
+    "add_zoom" => _ = layout.extend(add: [Variant("zoom", [Field("by", 4)])])
+    "rename_x" => layout.rename_field("click", "x", "left")
+    "retire_click" => _ = layout.extend(retire: ["click"])
+    "retire_quit" => _ = layout.extend(retire: ["quit"])
     "retire_key" => _ = layout.extend(retire: ["key"])
     "widen_key" => _ = layout.follow([click, key(10), Variant("quit")])
     "follow_list" => _ = layout.follow([click, key(10), Variant("scroll", [Field("lines", 12)])])
