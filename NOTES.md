@@ -31,5 +31,5 @@ None.
 - A file is refused if its versions don't count up from 1, or if a version has the same fields as the one before it, since no list could have made that.
 - A word with bits set above the layout's width isn't unpacked.
 - A saved layout with a member that this release doesn't know is refused.
-- A saved layout has no checksum, so an edit that leaves it consistent still loads. Only the check against an earlier layout catches it.
+- A saved layout has no checksum, so an edit or a merge that leaves it consistent still loads. Only the check against an earlier layout catches it.
 - When `load` refuses a file's room, its text says to restore a good copy, and has no number in it, since even the wrong one could contain the right one. The `wrong_room` case still holds both numbers.

@@ -27,7 +27,21 @@ fn main() {
 }
 ```
 
-From then on, **load the saved layout and extend it,** or have it [follow your list](#following-your-list). A new layout from an edited list knows nothing of the old tags.
+**Never merge a saved layout.** A merged file may load and still give your stored words other meanings. To make Git stop with a conflict whenever two branches have changed one, commit this as .gitattributes, beside the layout and on every branch:
+
+```gitattributes
+events.json -merge
+released.json -merge
+```
+
+When it stops:
+1. Keep one branch's file whole, with `git checkout --ours events.json` or `--theirs`. For released.json, keep the later release's.
+2. Make the other branch's changes again through the package, with `extend`, `follow` or `rename_field`.
+3. Check the result against each layout whose words were stored, on either branch, with `check_continues` as shown below. If a layout is from before a rename, [make that rename in it first](#renaming-a-field).
+
+If a check fails, start again from the other branch's file. If both branches stored words, neither way may pass, as when each gave the same tag to a different variant. Then keep the other layout too, and read its words only with it.
+
+Once it's saved, **load the layout and extend it,** or have it [follow your list](#following-your-list). A new layout from an edited list knows nothing of the old tags.
 
 ```stet
 import io
@@ -46,7 +60,7 @@ fn main() {
 }
 ```
 
-Each of those is run once, and fails without changing the file if it's run again. A program that only packs and unpacks words just calls `Layout.load`.
+Each of those two programs is run once, and fails without changing the file if it's run again. A program that only packs and unpacks words just calls `Layout.load`.
 
 At each release, keep a copy of events.json as released.json. Before the next one, **check that your layout continues it:**
 
@@ -222,7 +236,7 @@ A width has a ranged type, so if one comes from input, check it with `Bits.of(n)
 
 A retired variant can't be packed, but its words still unpack. It keeps its tag and its name for good, so retiring frees no room. `extend` refuses any name that's taken, so to change a variant's fields, use `follow`.
 
-Don't edit a saved layout, and always extend the latest one. `load` refuses a file whose versions, tags, positions and room disagree, as after a bad merge, or in which an older version isn't retired, and then you should restore a good copy. But it can't tell that a file is out of date, or notice an edit that keeps it consistent, such as swapping two names or changing a newest version's `is_retired`. That's what `check_continues` is for.
+Don't edit or merge a saved layout, and always extend the latest one. `load` refuses a file whose versions, tags, positions and room disagree, or in which an older version isn't retired, and then you should restore a good copy. But it can't tell that a file is out of date, or notice an edit or a merge that keeps it consistent, such as swapping two names or changing a newest version's `is_retired`. That's what `check_continues` is for.
 
 The check allows new variants, new retirements and new versions of the variants that were in use. If it fails, it gives one reason, and a different width comes first. Otherwise it takes the earlier layout's lowest id that has something wrong, and gives the first of the other four that applies:
 
@@ -292,6 +306,7 @@ The check:
 - The text of each error, of a `Room` and of `Changes`.
 - That a file with one wrong byte is refused, or else differs only in a name. One file is tried, with ten wrong bytes at each position.
 - That the first two programs above don't replace a saved layout, or lose an extension when two run at once, and that the third fails with the reason. That the fourth can be run twice, even at once, and retires only quit, or else names every other variant that would go and changes nothing. That the fifth fails until the fourth has been run. That the sixth changes only the field's name in the saved text, and that the seventh then passes.
+- That with the .gitattributes above, Git stops when two branches have changed a layout in different ways, and merges cleanly when only one has. Nine changes are tried against each other.
 - That 16,384 variants take at most 50 times as long to add and retire in small calls as in one.
 - That a larger batch takes at most five times as long as any smaller one to add the same variants, and gives the same saved text. That's tried with 65,536 variants in five orders of widths, at seven sizes of batch, and with 262,144 of drawn widths, at four.
 - That `check_continues` takes less time than loading its two layouts, with up to 65,536 variants or fields.

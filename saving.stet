@@ -1,9 +1,9 @@
 // A layout as JSON.
 //
 // Loading lays the saved variants out again, in the order that they were added, and then compares
-// the result with the text. So a loaded layout keeps every rule that a new one does, and a bad
-// merge or a deleted variant is refused, unless the other tags and the room agree with it. It also
-// means that the way space.stet chooses blocks is part of this format.
+// the result with the text. So a loaded layout keeps every rule that a new one does, though an edit
+// or a merge that leaves the text consistent isn't noticed. It also means that the way space.stet
+// chooses blocks is part of this format.
 
 import json { Json }
 
@@ -166,8 +166,8 @@ fn rebuild(saved: SavedLayout) -> Catalog fails LoadError {
   catalog
 }
 
-// Only a later version may repeat a name, so a bad merge can't make one variant a version of
-// another.
+// Only a later version may repeat a name, so two variants that were given one name aren't taken for
+// versions of one.
 fn check_names(saved: [SavedVariant], variants: [Variant]) fails LayoutError {
   proved require saved.size == variants.size
 

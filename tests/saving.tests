@@ -62,7 +62,7 @@ test "a deleted variant is noticed, even if no other tag moves" {
   expect Layout.load(edited) fails :wrong_room(254, 255)
 }
 
-test "two branches that gave out the same tag can't be merged" {
+test "a file that gives out the same tag twice is refused" {
   theirs = `{"name": "resume", "tag": "00000001", "is_retired": false, "fields": []}, `
   expect load_edited(`{"name": "pause"`, theirs + `{"name": "pause"`) fails :moved("pause")
 }
