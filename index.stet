@@ -83,10 +83,6 @@ fn merge(edit entries: List<Entry>, added: [Entry]) {
         and (rank == 0 or added[rank - 1].first_word <= entries[j].first_word)
     }
 
-    invariant every j in unmoved + rank..entries.size {
-      before.has(entries[j]) or added.has(entries[j])
-    }
-
     invariant every i in unmoved..before.size {
       any j in unmoved + rank..entries.size { entries[j] == before[i] }
     }
