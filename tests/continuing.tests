@@ -1,21 +1,12 @@
 import oneword { Field, Layout, Variant }
-import ./samples { click, events, followed, key, narrowed, sized, tags, widened }
-
-fn extended(take layout: Layout, add: [Variant] = [], retire: [Text] = []) -> Layout {
-  _ = layout.extend(add, retire)
-  layout
-}
-
-fn twelve_bits(name: Str, field: Str) -> Variant { Variant(name, [Field(field, 12)]) }
-
-fn with_scroll() -> Layout {
-  extended(events(), [twelve_bits("scroll", "lines")], ["quit"])
+import ./samples {
+  click, events, extended, followed, key, load_edited, narrowed, quit, scroll, sized, tags, widened,
+  with_scroll, without_spaces,
 }
 
 // The same as `events`, apart from the fields of click.
 fn with_click(fields: [Field]) -> Layout {
-  key = Variant("key", [Field("modifiers", 4), Field("code", 8)])
-  Layout.new(16, [Variant("click", fields), key, Variant("quit")])
+  Layout.new(16, [Variant("click", fields), key(8), quit()])
 }
 
 fn swapped(text: Str, a: Str, b: Str) -> Text {
@@ -37,14 +28,14 @@ test "a rollback is caught at the lowest id that has something wrong" {
 }
 
 test "extending an old copy is caught" {
-  with_zoom = extended(events(), [twelve_bits("zoom", "level")], ["quit"])
+  with_zoom = extended(events(), [sized("zoom", 12)], ["quit"])
   expect with_scroll().pack("scroll", [3]) == 0xA003 and with_zoom.pack("zoom", [3]) == 0xA003
   expect with_zoom.check_continues(events()) succeeds
   expect with_zoom.check_continues(with_scroll()) fails :replaced("scroll", "zoom")
 }
 
 test "editing a variant out of retirement is caught" {
-  edited = Layout.load(with_scroll().save().replace(`"is_retired": true`, `"is_retired": false`))
+  edited = load_edited(with_scroll().save(), `"is_retired": true`, `"is_retired": false`)
   expect edited.check_continues(events()) succeeds
   expect edited.check_continues(with_scroll()) fails :no_longer_retired("quit")
 }
@@ -75,12 +66,12 @@ test "other fields are caught, even if every tag is the same" {
 
 test "deleting a retired variant is caught, even if the room is corrected" {
   retired = extended(events(), retire: ["quit"])
-  quit = `,{"name":"quit","tag":"1001000000000000","is_retired":true,"fields":[]}`
-  deleted = retired.save().words().list().join("").replace(quit, "")
+  saved_quit = `,{"name":"quit","tag":"1001000000000000","is_retired":true,"fields":[]}`
+  deleted = without_spaces(retired.save()).replace(saved_quit, "")
   refusal = Layout.load(deleted).save() catch e { "{e}" }
   expect refusal.contains("restore a good copy") and not refusal.contains("28672")
 
-  corrected = Layout.load(deleted.replace(`"28671"`, `"28672"`))
+  corrected = load_edited(deleted, `"28671"`, `"28672"`)
   expect corrected.check_continues(retired) fails :missing("quit")
 
   with_pause = extended(corrected, [Variant("pause")])
@@ -88,20 +79,14 @@ test "deleting a retired variant is caught, even if the room is corrected" {
 }
 
 test "other ids are caught, even if every tag is the same" {
-  scroll = twelve_bits("scroll", "lines")
-  earlier = extended(events(), [scroll, Variant("pause")])
-  later = extended(events(), [Variant("pause"), scroll])
+  earlier = extended(events(), [scroll(), Variant("pause")])
+  later = extended(events(), [Variant("pause"), scroll()])
   expect tags(later)[3..] == tags(earlier)[3..].reversed()
   expect later.check_continues(earlier) fails :replaced("scroll", "pause")
 }
 
 test "another word width comes before any other reason" {
-  wide = Layout.new(32, [
-    Variant("click", [Field("x", 8), Field("y", 7)]),
-    Variant("key", [Field("modifiers", 4), Field("code", 8)]),
-    Variant("quit"),
-  ])
-
+  wide = Layout.new(32, [click(), key(8), quit()])
   expect wide.check_continues(events()) fails :different_width(16, 32)
   expect Layout.new(8, []).check_continues(events()) fails :different_width(16, 8)
   expect Layout.new(64, []).check_continues(Layout.new(1, [])) fails :different_width(1, 64)
@@ -133,7 +118,7 @@ test "a gained version is found at the variant's newest earlier id" {
   expect widened().check_continues(earlier) fails :no_longer_retired("key")
 
   // Here it's 3, which comes after quit's.
-  renamed = Layout.load(narrowed().save().replace("quit", "exit"))
+  renamed = load_edited(narrowed().save(), "quit", "exit")
   expect renamed.check_continues(extended(widened(), retire: ["key"])) fails :replaced(
     "quit",
     "exit",

@@ -2,11 +2,12 @@
 // and numbers in it are checked too.
 
 import oneword { Field, Layout, Variant }
-import ./samples { events, moves, narrowed, renamed, sized, widened }
+import ./samples {
+  events, extended, load_edited, moves, narrowed, quit, renamed, sized, widened, with_scroll,
+}
 
 fn extend_refusal(add: [Variant] = [], retire: [Text] = []) -> Text {
-  var layout = events()
-  _ = layout.extend(add, retire) catch e { return "{e}" }
+  _ = extended(events(), add, retire) catch e { return "{e}" }
   "accepted"
 }
 
@@ -26,9 +27,7 @@ test "a list with a retired name says so" {
 }
 
 fn pack_refusal(name: Str, values: [u64]) -> Text {
-  var layout = events()
-  _ = layout.extend(add: [sized("scroll", 12)], retire: ["quit"])
-  _ = layout.pack(name, values) catch e { return "{e}" }
+  _ = with_scroll().pack(name, values) catch e { return "{e}" }
   "accepted"
 }
 
@@ -78,8 +77,7 @@ test "a rename that clashes with an older version says which" {
 }
 
 fn load_refusal(from: Str, to: Str) -> Text {
-  text = events().save()
-  _ = Layout.load(text.replace(from, to)) catch e { return "{e}" }
+  _ = load_edited(events().save(), from, to) catch e { return "{e}" }
   "accepted"
 }
 
@@ -93,7 +91,7 @@ test "a refused file says why, and where" {
 }
 
 test "a file with wrong versions names the variant" {
-  refusal = Layout.load(widened().save().replace("true", "false")).save() catch e { "{e}" }
+  refusal = load_edited(widened().save(), "true", "false").save() catch e { "{e}" }
   expect refusal
     == "the saved layout was edited: the versions of key don't replace one another in turn"
 }
@@ -109,13 +107,12 @@ fn continuity_refusal(later: Layout, earlier: Layout) -> Text {
 }
 
 test "a layout that doesn't continue another says why" {
-  quit = Layout.new(16, [Variant("quit")])
-  var retired = copy quit
-  _ = retired.extend(retire: ["quit"])
-  expect continuity_refusal(Layout.new(32, []), quit) == "the word had 16 bits, and has 32"
-  expect continuity_refusal(quit, Layout.new(1, [])) == "the word had 1 bit, and has 16"
-  expect continuity_refusal(Layout.new(16, []), quit) == "quit is missing"
-  expect continuity_refusal(events(), quit) == "quit is replaced by click"
-  expect continuity_refusal(Layout.new(16, [sized("quit", 1)]), quit) == "quit's fields differ"
-  expect continuity_refusal(quit, retired) == "quit is no longer retired"
+  only_quit = Layout.new(16, [quit()])
+  retired = extended(only_quit, retire: ["quit"])
+  expect continuity_refusal(Layout.new(32, []), only_quit) == "the word had 16 bits, and has 32"
+  expect continuity_refusal(only_quit, Layout.new(1, [])) == "the word had 1 bit, and has 16"
+  expect continuity_refusal(Layout.new(16, []), only_quit) == "quit is missing"
+  expect continuity_refusal(events(), only_quit) == "quit is replaced by click"
+  expect continuity_refusal(Layout.new(16, [sized("quit", 1)]), only_quit) == "quit's fields differ"
+  expect continuity_refusal(only_quit, retired) == "quit is no longer retired"
 }

@@ -1,5 +1,5 @@
 import oneword { Changes, Field, Layout, LayoutError, Variant }
-import ./samples { click, events, followed, key, narrowed, scroll, sized, tags, widened }
+import ./samples { click, events, followed, key, narrowed, quit, scroll, sized, tags, widened }
 
 // Follows the list, and checks that a preview says the same.
 fn changes_of(take layout: Layout, variants: [Variant]) -> Changes {
@@ -22,7 +22,7 @@ fn expect_refusal(variants: [Variant], reason: LayoutError) {
 }
 
 test "following a list from an empty layout gives the first layout" {
-  layout = followed(Layout.new(16, []), [click(), key(8), Variant("quit")])
+  layout = followed(Layout.new(16, []), [click(), key(8), quit()])
   expect layout.save() == events().save() and layout.room().free_words == 28671
 }
 
@@ -65,7 +65,7 @@ test "other names, order or widths of fields are a revision" {
     [Field("modifiers", 4)],
   )
 
-  expect changes_of(events(), [click(), Variant("key", fields), Variant("quit")]).revised == ["key"]
+  expect changes_of(events(), [click(), Variant("key", fields), quit()]).revised == ["key"]
 }
 
 test "going back to earlier fields makes one more version" {
@@ -96,7 +96,7 @@ test "a full word can still follow its own list" {
 }
 
 test "a refused list changes nothing" {
-  expect_refusal([click(), key(10), scroll(), Variant("quit")], :retired("quit"))
+  expect_refusal([click(), key(10), scroll(), quit()], :retired("quit"))
   expect_refusal([sized("quit", 1)], :retired("quit"))
   expect_refusal([click(), key(9), Variant("pause")], :no_room(8193, 8191))
   expect_refusal([key(13)], :too_wide("key", 17, 16))
@@ -104,7 +104,7 @@ test "a refused list changes nothing" {
   expect_refusal([key(10), key(1)], :name_taken("key"))
   expect_refusal([Variant("pause"), Variant("pause")], :name_taken("pause"))
   expect_refusal([Variant("key", [Field("x", 1), Field("x", 1)])], :repeated_field("key", "x"))
-  expect_refusal([key(13), Variant("quit"), click(), click()], :retired("quit"))
+  expect_refusal([key(13), quit(), click(), click()], :retired("quit"))
 }
 
 test "extending refuses a revised variant's name, and retires its newest version" {

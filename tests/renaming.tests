@@ -1,5 +1,7 @@
 import oneword { Field, Layout, RenameError, Variant }
-import ./samples { click, events, followed, key, moves, renamed, scroll, widened }
+import ./samples {
+  click, events, followed, key, load_edited, moves, quit, renamed, scroll, widened,
+}
 
 fn with_column() -> Layout { renamed(events(), "click", "x", "column") }
 
@@ -34,8 +36,8 @@ test "the saved text has the new name, and no record of the old one" {
 test "after a rename, the list has to use the new name" {
   var layout = with_column()
   edited = Variant("click", [Field("column", 8), Field("y", 7)])
-  expect layout.follow([edited, key(8), Variant("quit")]).is_empty()
-  expect layout.follow([click(), key(8), Variant("quit")]) fails :no_room(32768, 28671)
+  expect layout.follow([edited, key(8), quit()]).is_empty()
+  expect layout.follow([click(), key(8), quit()]) fails :no_room(32768, 28671)
 }
 
 test "every version gets the new name" {
@@ -90,14 +92,14 @@ test "a layout continues one from before a rename once that has the same rename"
 test "a rename can't give an older version two fields of one name" {
   layout = moves([[Field("y", 3)], [Field("x", 4), Field("y", 4)], [Field("y", 4)]])
   expect refusal(layout, "move", "y", "x") == :field_was_used("move", 2, "x")
-  expect Layout.load(layout.save().replace(`"y"`, `"x"`)) fails :impossible(:repeated_field(..))
+  expect load_edited(layout.save(), `"y"`, `"x"`) fails :impossible(:repeated_field(..))
 }
 
 test "a rename can't make two versions in a row the same" {
   var layout = moves([[Field("x", 4)], [Field("y", 4)]])
   if each(false, true) { _ = layout.follow([Variant("move", [Field("y", 5)])]) }
   expect refusal(layout, "move", "y", "x") == :field_was_used("move", 1, "x")
-  expect Layout.load(layout.save().replace(`"y"`, `"x"`)) fails :wrong_versions("move")
+  expect load_edited(layout.save(), `"y"`, `"x"`) fails :wrong_versions("move")
 }
 
 test "a dropped field's name is refused, whichever versions came between" {

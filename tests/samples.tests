@@ -1,19 +1,9 @@
-// Layouts that several test files use.
+// Variants, layouts and helpers that several test files use.
 
 import oneword { Field, Layout, Variant }
 
 // A variant with one field.
 pub fn sized(name: Str, bits: Int) -> Variant { Variant(name, [Field("value", bits)]) }
-
-pub fn events() -> Layout {
-  Layout.new(16, [
-    Variant("click", [Field("x", 8), Field("y", 7)]),
-    Variant("key", [Field("modifiers", 4), Field("code", 8)]),
-    Variant("quit"),
-  ])
-}
-
-pub fn tags(layout: Layout) -> List<Text> { layout.encodings().map(each => each.tag_digits()) }
 
 pub fn click() -> Variant { Variant("click", [Field("x", 8), Field("y", 7)]) }
 
@@ -21,7 +11,14 @@ pub fn key(code_bits: Int) -> Variant {
   Variant("key", [Field("modifiers", 4), Field("code", code_bits)])
 }
 
+pub fn quit() -> Variant { Variant("quit") }
+
 pub fn scroll() -> Variant { Variant("scroll", [Field("lines", 12)]) }
+
+pub fn extended(take layout: Layout, add: [Variant] = [], retire: [Text] = []) -> Layout {
+  _ = layout.extend(add, retire)
+  layout
+}
 
 pub fn followed(take layout: Layout, variants: [Variant]) -> Layout {
   _ = layout.follow(variants)
@@ -32,6 +29,12 @@ pub fn renamed(take layout: Layout, name: Str, field: Str, new_name: Str) -> Lay
   layout.rename_field(name, field, new_name)
   layout
 }
+
+// The README's first layout.
+pub fn events() -> Layout { Layout.new(16, [click(), key(8), quit()]) }
+
+// `events`, after scroll is added and quit is retired.
+pub fn with_scroll() -> Layout { extended(events(), [scroll()], ["quit"]) }
 
 // `events`, after key is widened, scroll is added and quit is retired.
 pub fn widened() -> Layout { followed(events(), [click(), key(10), scroll()]) }
@@ -45,3 +48,12 @@ pub fn moves(versions: [List<Field>]) -> Layout {
   for fields in versions { _ = layout.follow([Variant("move", fields)]) }
   layout
 }
+
+pub fn tags(layout: Layout) -> List<Text> { layout.encodings().map(each => each.tag_digits()) }
+
+pub fn load_edited(saved: Str, from: Str, to: Str) -> Layout {
+  expect saved.contains(from)
+  Layout.load(saved.replace(from, to))
+}
+
+pub fn without_spaces(saved: Str) -> Text { saved.words().list().join("") }

@@ -1,5 +1,5 @@
 import oneword { Field, Layout, Variant }
-import ./samples { events, sized, tags }
+import ./samples { events, extended, load_edited, sized, tags, without_spaces }
 
 // Every later release has to load this, so don't update it to match a change in the code.
 const first_release = """
@@ -32,7 +32,7 @@ test "a layout is saved in the first release's format" {
   var layout =
     Layout.new(8, [Variant("quit"), Variant("key", [Field("shifted", 1), Field("code", 5)])])
   _ = layout.extend(add: [Variant("tick", [Field("count", 3)]), Variant("pause")], retire: ["key"])
-  expect layout.save().words().list().join("") == first_release.words().list().join("")
+  expect without_spaces(layout.save()) == without_spaces(first_release)
 }
 
 test "any name and any room are read back" (name: Text) {
@@ -45,41 +45,37 @@ test "an empty layout is read back" {
   expect Layout.load(Layout.new(64, []).save()).room().free_words == i128(1) << 64
 }
 
-fn load_edited(from: Str, to: Str) -> Layout { Layout.load(first_release.replace(from, to)) }
-
 test "a changed tag, position or width is refused" {
-  expect load_edited(`"00001"`, `"01000"`) fails :moved("tick")
-  expect load_edited(`"shift": 5`, `"shift": 0`) fails :moved("key")
-  expect load_edited(`"bits": 3`, `"bits": 4`) fails :moved("tick")
-  expect load_edited(`"word_bits": 8`, `"word_bits": 16`) fails :moved("quit")
+  expect load_edited(first_release, `"00001"`, `"01000"`) fails :moved("tick")
+  expect load_edited(first_release, `"shift": 5`, `"shift": 0`) fails :moved("key")
+  expect load_edited(first_release, `"bits": 3`, `"bits": 4`) fails :moved("tick")
+  expect load_edited(first_release, `"word_bits": 8`, `"word_bits": 16`) fails :moved("quit")
 }
 
 test "a deleted variant is noticed, even if no other tag moves" {
-  var layout = Layout.new(8, [Variant("a"), Variant("b")])
-  _ = layout.extend(retire: ["b"])
-  packed = layout.save().words().list().join("")
-  edited = packed.replace(`,{"name":"b","tag":"00000001","is_retired":true,"fields":[]}`, "")
-  expect Layout.load(edited) fails :wrong_room(254, 255)
+  layout = extended(Layout.new(8, [Variant("a"), Variant("b")]), retire: ["b"])
+  saved_b = `,{"name":"b","tag":"00000001","is_retired":true,"fields":[]}`
+  expect load_edited(without_spaces(layout.save()), saved_b, "") fails :wrong_room(254, 255)
 }
 
 test "a file that gives out the same tag twice is refused" {
   theirs = `{"name": "resume", "tag": "00000001", "is_retired": false, "fields": []}, `
-  expect load_edited(`{"name": "pause"`, theirs + `{"name": "pause"`) fails :moved("pause")
+  ours = `{"name": "pause"`
+  expect load_edited(first_release, ours, theirs + ours) fails :moved("pause")
 }
 
 test "variants that can't be laid out are refused" {
-  expect load_edited(`"pause"`, `"quit"`) fails :impossible(:name_taken("quit"))
-  expect load_edited(`"bits": 3`, `"bits": 8`) fails :impossible(:no_room(..))
+  expect load_edited(first_release, `"pause"`, `"quit"`) fails :impossible(:name_taken("quit"))
+  expect load_edited(first_release, `"bits": 3`, `"bits": 8`) fails :impossible(:no_room(..))
 }
 
 test "other text is refused" {
-  expect load_edited(`"word_bits": 8`, each(`"word_bits": 0`, `"word_bits": 65`)) fails :malformed(
-    _
-  )
-  expect load_edited(`"bits": 3`, each(`"bits": -1`, `"bits": 3, "signed": true`)) fails :malformed(
-    _
-  )
-  expect load_edited(`"is_retired": true,`, "") fails :malformed(_)
+  width = each(`"word_bits": 0`, `"word_bits": 65`)
+  expect load_edited(first_release, `"word_bits": 8`, width) fails :malformed(_)
+
+  field = each(`"bits": -1`, `"bits": 3, "signed": true`)
+  expect load_edited(first_release, `"bits": 3`, field) fails :malformed(_)
+  expect load_edited(first_release, `"is_retired": true,`, "") fails :malformed(_)
 }
 
 test "a file that was cut short is refused" {
@@ -105,12 +101,13 @@ test "a file with one wrong byte is refused, or has the same tags and fields" {
 }
 
 test "extreme numbers and deep nesting are refused" {
-  expect load_edited(`"shift": 5`, `"shift": -9223372036854775808`) fails :moved("key")
-  expect load_edited(`"182"`, "9".repeat(50)) fails :malformed(_)
-  expect load_edited(`"182"`, "\"{i128.min_value()}\"") fails :wrong_room(_, 182)
-  expect load_edited(`"bits": 3`, `"bits": 64`) fails :impossible(:too_wide("tick", 64, 8))
-  expect load_edited(`"shifted"`, `"code"`) fails :impossible(:repeated_field("key", "code"))
-  expect load_edited("[]", "[".repeat(100_000)) fails :malformed(_)
+  saved = first_release
+  expect load_edited(saved, `"shift": 5`, `"shift": -9223372036854775808`) fails :moved("key")
+  expect load_edited(saved, `"182"`, "9".repeat(50)) fails :malformed(_)
+  expect load_edited(saved, `"182"`, "\"{i128.min_value()}\"") fails :wrong_room(_, 182)
+  expect load_edited(saved, `"bits": 3`, `"bits": 64`) fails :impossible(:too_wide("tick", 64, 8))
+  expect load_edited(saved, `"shifted"`, `"code"`) fails :impossible(:repeated_field("key", "code"))
+  expect load_edited(saved, "[]", "[".repeat(100_000)) fails :malformed(_)
 }
 
 test "a name that looks like half a surrogate pair is saved like any other" {

@@ -1,5 +1,5 @@
 import oneword { Field, Layout, Variant }
-import ./samples { followed, narrowed, sized, widened }
+import ./samples { followed, load_edited, narrowed, sized, widened, without_spaces }
 
 // Every later release has to load this, so don't update it to match a change in the code.
 const widened_file = """
@@ -27,10 +27,8 @@ const widened_file = """
   }
   """
 
-fn load_edited(from: Str, to: Str) -> Layout { Layout.load(widened_file.replace(from, to)) }
-
 test "only a later version is saved with its number" {
-  expect widened().save().words().list().join("") == widened_file.words().list().join("")
+  expect without_spaces(widened().save()) == without_spaces(widened_file)
 }
 
 test "an older version's words unpack after loading" {
@@ -47,30 +45,28 @@ test "versions are read back, whether or not their variant is in use" {
 }
 
 test "an older version that isn't retired is refused" {
-  expect load_edited(
-    `"1000", "is_retired": true`,
-    `"1000", "is_retired": false`,
-  ) fails :wrong_versions("key")
+  older = `"1000", "is_retired": `
+  expect load_edited(widened_file, older + "true", older + "false") fails :wrong_versions("key")
 }
 
 test "versions that don't count up from 1 are refused" {
   number = each(Int.min_value(), 0, 1, 3, Int.max_value())
-  expect load_edited(`"version": 2`, "\"version\": {number}") fails :wrong_versions("key")
+  member = "\"version\": {number}"
+  expect load_edited(widened_file, `"version": 2`, member) fails :wrong_versions("key")
 }
 
 test "a first version with a version member is refused" {
-  expect load_edited(`"quit",`, "\"quit\", \"version\": {each(1, 2)},") fails :wrong_versions(
-    "quit"
-  )
-  expect load_edited(`"quit",`, `"quit", "version": null,`) fails :malformed(_)
+  numbered = "\"quit\", \"version\": {each(1, 2)},"
+  expect load_edited(widened_file, `"quit",`, numbered) fails :wrong_versions("quit")
+  expect load_edited(widened_file, `"quit",`, `"quit", "version": null,`) fails :malformed(_)
 }
 
 test "a repeated name isn't taken for a version, even if the first is retired" {
-  expect load_edited(`"version": 2,`, "") fails :impossible(:name_taken("key"))
-  expect load_edited(`"scroll"`, `"quit"`) fails :impossible(:name_taken("quit"))
+  expect load_edited(widened_file, `"version": 2,`, "") fails :impossible(:name_taken("key"))
+  expect load_edited(widened_file, `"scroll"`, `"quit"`) fails :impossible(:name_taken("quit"))
 }
 
 test "a version with the same fields as the one before it is refused" {
   layout = followed(Layout.new(8, [sized("a", 2)]), [Variant("a", [Field("other", 2)])])
-  expect Layout.load(layout.save().replace("other", "value")) fails :wrong_versions("a")
+  expect load_edited(layout.save(), "other", "value") fails :wrong_versions("a")
 }
