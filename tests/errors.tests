@@ -44,6 +44,12 @@ test "an unknown id is named" {
   expect refusal == "no variant has the id 3"
 }
 
+test "packing by an older version's id doesn't call the variant retired" {
+  values: List<u64> = each([1, 65], [])
+  refusal = "{widened().pack_id(1, values)}" catch e { "{e}" }
+  expect refusal == "version 1 of key was replaced, and the newest is version 2"
+}
+
 fn upgrade_refusal(word: u64) -> Text {
   _ = narrowed().upgrade(word) catch e { return "{e}" }
   "accepted"

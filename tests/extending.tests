@@ -1,5 +1,5 @@
 import oneword { Layout, Variant }
-import ./samples { events, sized, tags }
+import ./samples { events, extended, sized, tags }
 
 test "a new variant leaves the old tags as they were" {
   var layout = events()
@@ -15,15 +15,18 @@ test "small variants that come first don't crowd out a large one" {
   expect layout.extend(add: [sized("large", 7)]).free_words == 0
 }
 
-test "old and new words unpack, however many variants are added at once" {
-  count = each(0, 1, 128, 129, 1000)
-  var layout = events()
-  _ = layout.extend(add: List.filled_by(count, n => sized("new {n}", n * 3 % 5)))
+fn expect_words_unpack_after_adding(count: Size) {
+  layout = extended(events(), List.filled_by(count, n => sized("new {n}", n * 3 % 5)))
   expect layout.encodings().size == 3 + count
   for id, encoding in layout.encodings() {
     largest = encoding.slots.map(slot => slot.max_value)
     expect layout.unpack(layout.pack_id(id, largest))?.id == id
   }
+}
+
+test "old and new words unpack, however many variants are added at once" {
+  for count in 0..=200 { expect_words_unpack_after_adding(count) }
+  expect_words_unpack_after_adding(1000)
 }
 
 test "a refused extension adds none of its variants" {

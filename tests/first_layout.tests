@@ -26,15 +26,3 @@ test "a repeated name is refused" {
   twice = Variant("a", [Field("x", 1), Field("y", 1), Field("x", 1)])
   expect Layout.new(8, [twice]) fails :repeated_field("a", "x")
 }
-
-test "a variant is packed by its name or its id" {
-  expect events().pack("key", [0x3, 0x41]) == 0x8341
-  expect events().id_of("key") == 1 and events().pack_id(1, [0x3, 0x41]) == 0x8341
-  expect events().pack("quit", []) == 0x9000
-}
-
-test "an unknown variant isn't packed" {
-  expect events().id_of("drag") is none
-  expect events().pack("drag", []) fails :unknown_name("drag")
-  expect events().pack_id(each(-1, 3), []) fails :unknown_id(_)
-}

@@ -124,24 +124,3 @@ test "the changes can be printed" {
   expect "{widened().preview(variants)}" == "no changes; {room}"
   expect "{widened().preview([])}" == "retired click, key, scroll; {room}"
 }
-
-test "packing by an older version's id doesn't call the variant retired" {
-  values: List<u64> = each([1, 65], [])
-  refusal = "{widened().pack_id(1, values)}" catch e { "{e}" }
-  expect refusal == "version 1 of key was replaced, and the newest is version 2"
-}
-
-test "the newest id packs, and a retired variant's doesn't" {
-  expect widened().pack_id(3, [1, 65]) == 0xC441
-  expect widened().pack_id(2, []) fails :retired("quit")
-}
-
-test "each older id is refused as replaced, until the variant is retired" {
-  var layout = narrowed()
-  expect layout.pack_id(1, [1, 65]) fails :replaced("key", 1, 3)
-  expect layout.pack_id(3, [1, each(65, 1024)]) fails :replaced("key", 2, 3)
-  expect layout.pack_id(5, [1, 65]) == 0xB141
-
-  _ = layout.extend(retire: ["key"])
-  expect layout.pack_id(each(1, 3, 5), [1, 65]) fails :retired("key")
-}

@@ -89,17 +89,27 @@ test "a layout continues one from before a rename once that has the same rename"
   expect with_scancode().check_continues(renamed(events(), "key", "code", "scancode")) succeeds
 }
 
-test "a rename can't give an older version two fields of one name" {
-  layout = moves([[Field("y", 3)], [Field("x", 4), Field("y", 4)], [Field("y", 4)]])
-  expect refusal(layout, "move", "y", "x") == :field_was_used("move", 2, "x")
-  expect load_edited(layout.save(), `"y"`, `"x"`) fails :impossible(:repeated_field(..))
+test "a field can't take the name of one that was dropped" {
+  var layout = Layout.new(16, [Variant("pay", [Field("user", 4)])])
+  _ = layout.follow([Variant("pay", [Field("cents", 8)])])
+  before = layout.save()
+
+  var reason = "accepted"
+  layout.rename_field("pay", "cents", "user") catch e { reason = "{e}" }
+  expect reason == "version 1 of pay has a field named user"
+  expect layout.save() == before and layout.unpack(0x0007)?.field("user") == 7
+  expect layout.upgrade(0x0007) fails :value_lost("pay", "user", 7)
 }
 
-test "a rename can't make two versions in a row the same" {
+test "a dropped field's name is refused, if the two fields were once in one version" {
+  layout = moves([[Field("y", 3)], [Field("x", 4), Field("y", 4)], [Field("y", 4)]])
+  expect refusal(layout, "move", "y", "x") == :field_was_used("move", 2, "x")
+}
+
+test "a dropped field's name is refused for the field that took its place" {
   var layout = moves([[Field("x", 4)], [Field("y", 4)]])
   if each(false, true) { _ = layout.follow([Variant("move", [Field("y", 5)])]) }
   expect refusal(layout, "move", "y", "x") == :field_was_used("move", 1, "x")
-  expect load_edited(layout.save(), `"y"`, `"x"`) fails :wrong_versions("move")
 }
 
 test "a dropped field's name is refused, whichever versions came between" {
@@ -127,18 +137,6 @@ test "a saved layout in which a rename joined two fields still loads" {
 test "a field that only an older version has can't be renamed" {
   layout = moves([[Field("x", 4), Field("y", 4)], [Field("y", 4)]])
   expect refusal(layout, "move", "x", each("y", "z")) == :unknown_field("move", "x")
-}
-
-test "a field can't take the name of one that was dropped" {
-  var layout = Layout.new(16, [Variant("pay", [Field("user", 4)])])
-  _ = layout.follow([Variant("pay", [Field("cents", 8)])])
-  before = layout.save()
-
-  var reason = "accepted"
-  layout.rename_field("pay", "cents", "user") catch e { reason = "{e}" }
-  expect reason == "version 1 of pay has a field named user"
-  expect layout.save() == before and layout.unpack(0x0007)?.field("user") == 7
-  expect layout.upgrade(0x0007) fails :value_lost("pay", "user", 7)
 }
 
 test "renaming straight back restores the saved text, whatever versions came before" {

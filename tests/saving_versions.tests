@@ -1,5 +1,5 @@
 import oneword { Field, Layout, Variant }
-import ./samples { followed, load_edited, narrowed, sized, widened, without_spaces }
+import ./samples { followed, load_edited, moves, narrowed, sized, widened, without_spaces }
 
 // Every later release has to load this, so don't update it to match a change in the code.
 const widened_file = """
@@ -69,4 +69,15 @@ test "a repeated name isn't taken for a version, even if the first is retired" {
 test "a version with the same fields as the one before it is refused" {
   layout = followed(Layout.new(8, [sized("a", 2)]), [Variant("a", [Field("other", 2)])])
   expect load_edited(layout.save(), "other", "value") fails :wrong_versions("a")
+}
+
+test "two versions in a row with the same fields are refused, even if another follows" {
+  var layout = moves([[Field("x", 4)], [Field("y", 4)]])
+  if each(false, true) { _ = layout.follow([Variant("move", [Field("y", 5)])]) }
+  expect load_edited(layout.save(), `"y"`, `"x"`) fails :wrong_versions("move")
+}
+
+test "an older version with two fields of one name is refused" {
+  layout = moves([[Field("y", 3)], [Field("x", 4), Field("y", 4)], [Field("y", 4)]])
+  expect load_edited(layout.save(), `"y"`, `"x"`) fails :impossible(:repeated_field(..))
 }
