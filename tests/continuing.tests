@@ -130,3 +130,35 @@ test "undoing a revision, or making another from an old copy, is caught" {
   other = followed(events(), [click(), key(9)])
   expect other.check_continues(widened()) fails :different_fields("key")
 }
+
+// Returns the saved text of every layout that following some of the lists can make from this one.
+fn reachable(start: Str, lists: [List<Variant>]) -> Set<Text> {
+  var found = Set<Text>(), pending: List<Text> = [start]
+  while pending.pop() is some(text) {
+    if found.has(text) { continue }
+    found.add(text)
+    for variants in lists {
+      var layout = Layout.load(text)
+      _ = layout.follow(variants) catch _ { continue }
+      pending.push(layout.save())
+    }
+  }
+
+  found
+}
+
+test "a 2-bit layout continues another just when some run of lists leads to it" {
+  choices_of_a: List<List<Variant>> = [[], [Variant("a")], [Variant("a", [Field("x", 0)])]]
+  lists = choices_of_a + choices_of_a.map(variants => variants + [Variant("b")])
+  texts = reachable(Layout.new(2, []).save(), lists)
+  expect texts.any(text => text.contains(`"version": 4`))
+
+  for earlier in texts {
+    reached = reachable(earlier, lists)
+    for later in texts {
+      var passes = true
+      Layout.load(later).check_continues(Layout.load(earlier)) catch _ { passes = false }
+      expect passes == reached.has(later)
+    }
+  }
+}

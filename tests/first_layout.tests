@@ -15,6 +15,20 @@ test "one bit pattern too many is refused" {
   expect Layout.new(64, [sized("a", 64), Variant("b")]) fails :no_room(..)
 }
 
+test "every list of up to 5 variants is laid out in 4 bits exactly when it could be" {
+  for count in 0..=5 {
+    for choice in 0..Int(5).pow(count) {
+      widths = List.filled_by(count, i => choice / Int(5).pow(i) % 5)
+      variants = List.filled_by(count, i => Variant("v{i}", [Field("a", widths[i])]))
+      if widths.sum(bits => 1 << bits) <= 16 {
+        expect Layout.new(4, variants).encodings().size == count
+      } else {
+        expect Layout.new(4, variants) fails :no_room(..)
+      }
+    }
+  }
+}
+
 test "a variant that's wider than the word is named" {
   expect Layout.new(8, [sized("a", 9)]) fails :too_wide("a", 9, 8)
   wide = Variant("wide", [Field("a", 64), Field("b", 64), Field("c", 64)])
