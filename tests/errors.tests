@@ -3,11 +3,17 @@
 
 import oneword { Field, Layout, Variant }
 import ./samples {
-  events, extended, load_edited, moves, narrowed, quit, renamed, sized, widened, with_scroll,
+  edited, events, extended, key, moves, narrowed, quit, renamed, sized, widened, with_scroll,
+  with_x_twice,
 }
 
 fn extend_refusal(add: [Variant] = [], retire: [Text] = []) -> Text {
-  _ = extended(events(), add, retire) catch e { return "{e}" }
+  var layout = events()
+  _ = layout.extend(add, retire) catch e {
+    expect layout.save() == events().save()
+    return "{e}"
+  }
+
   "accepted"
 }
 
@@ -21,22 +27,50 @@ test "a refused extension says why" {
   expect extend_refusal(retire: ["drag"]) == "there's no variant named drag to retire"
 }
 
-test "a list with a retired name says so" {
-  refusal = "{widened().preview([Variant("quit")])}" catch e { "{e}" }
-  expect refusal == "quit is listed, but it's retired for good"
+test "an extension is refused for an unknown name to retire, and then for its first wrong name" {
+  drag = with_x_twice("drag")
+  expect extend_refusal([key(8)], ["drag"]) == "there's no variant named drag to retire"
+  expect extend_refusal([sized("big", 17), key(8)]) == "another variant is already named key"
+  expect extend_refusal([with_x_twice("key")]) == "another variant is already named key"
+  expect extend_refusal([drag, key(8)]) == "drag has two fields named x"
 }
 
-fn pack_refusal(name: Str, values: [u64]) -> Text {
-  _ = with_scroll().pack(name, values) catch e { return "{e}" }
+test "a variant that's too wide is named, even after one that has no room" {
+  expect extended(events(), [sized("big", 15)]) fails :no_room(..)
+  expect extend_refusal([sized("big", 15), sized("huge", 17)])
+    == "the fields of huge take 17 bits, but a word has 16"
+}
+
+fn list_refusal(variants: [Variant]) -> Text {
+  var layout = widened()
+  refusal = "{layout.preview(variants)}" catch e { "{e}" }
+  expect refusal == ("{layout.follow(variants)}" catch e { "{e}" })
+  refusal
+}
+
+// The first variant with a fault is named, and its name comes before its fields.
+test list_refusal {
+  [quit()]                                  => "quit is listed, but it's retired for good"
+  [with_x_twice("quit")]                    => "quit is listed, but it's retired for good"
+  [with_x_twice("drag"), quit()]            => "drag has two fields named x"
+  [Variant("pause"), with_x_twice("pause")] => "another variant is already named pause"
+}
+
+fn pack_refusal(layout: Layout, name: Str, values: [u64]) -> Text {
+  _ = layout.pack(name, values) catch e { return "{e}" }
   "accepted"
 }
 
 test pack_refusal {
-  "drag", []      => "no variant is named drag"
-  "quit", []      => "quit is retired"
-  "key", [1]      => "key takes 2 values, but was given 1"
-  "scroll", []    => "scroll takes 1 value, but was given 0"
-  "key", [1, 256] => "key.code can be at most 255, but was given 256"
+  with_scroll(), "drag", []      => "no variant is named drag"
+  with_scroll(), "quit", []      => "quit is retired"
+  with_scroll(), "key", [1]      => "key takes 2 values, but was given 1"
+  with_scroll(), "scroll", []    => "scroll takes 1 value, but was given 0"
+  with_scroll(), "key", [1, 256] => "key.code can be at most 255, but was given 256"
+  widened(), "key", [1, 1024]    => "key.code can be at most 1023, but was given 1024"
+  widened(), "key", [16, 1024]   => "key.modifiers can be at most 15, but was given 16"
+  widened(), "key", [16]         => "key takes 2 values, but was given 1"
+  widened(), "quit", [1]         => "quit is retired"
 }
 
 test "an unknown id is named" {
@@ -82,28 +116,45 @@ test "a rename that clashes with an older version says which" {
     == "version 2 of move has a field named x"
 }
 
-fn load_refusal(from: Str, to: Str) -> Text {
-  _ = load_edited(events().save(), from, to) catch e { return "{e}" }
+// Makes each replacement in the layout's saved text, and loads the result.
+fn load_refusal(layout: Layout, edits: [(Str, Str)]) -> Text {
+  var saved = layout.save()
+  for (from, to) in edits { saved = edited(saved, from, to) }
+  _ = Layout.load(saved) catch e { return "{e}" }
   "accepted"
 }
 
 test "a refused file says why, and where" {
-  expect load_refusal(`"bits": 7`, `"bits": 65`)
+  expect load_refusal(events(), [(`"bits": 7`, `"bits": 65`)])
     == `this isn't a saved layout: "variants[0].fields[1].bits": must be 0 to 64`
-  expect load_refusal(`"quit"`, `"key"`)
+  expect load_refusal(events(), [(`"quit"`, `"key"`)])
     == "the saved variants can't be laid out: another variant is already named key"
-  expect load_refusal(`"1000"`, `"1010"`)
+  expect load_refusal(events(), [(`"1000"`, `"1010"`)])
     == "the saved layout was edited: the tag or fields of key aren't where they belong"
 }
 
 test "a file with wrong versions names the variant" {
-  refusal = load_edited(widened().save(), "true", "false").save() catch e { "{e}" }
-  expect refusal
+  expect load_refusal(widened(), [("true", "false")])
     == "the saved layout was edited: the versions of key don't replace one another in turn"
 }
 
+test "a file is refused for its first wrong name, before what doesn't fit" {
+  expect load_refusal(events(), [(`"quit"`, `"key"`), (`"y"`, `"x"`)])
+    == "the saved variants can't be laid out: click has two fields named x"
+  expect load_refusal(events(), [(`"quit"`, `"key"`), (`"bits": 7`, `"bits": 9`)])
+    == "the saved variants can't be laid out: another variant is already named key"
+}
+
+test "a file is refused at its lowest wrong id, for a number before a tag, and for its room last" {
+  third: (Str, Str) = (`"version": 2`, `"version": 3`)
+  expect load_refusal(widened(), [third, (`"tag": "11"`, `"tag": "10"`)])
+    == "the saved layout was edited: the versions of key don't replace one another in turn"
+  expect load_refusal(widened(), [third, (`"tag": "0"`, `"tag": "1"`), ("8191", "8190")])
+    == "the saved layout was edited: the tag or fields of click aren't where they belong"
+}
+
 test "a file with the wrong room isn't told the number that would make it load" {
-  expect load_refusal("28671", each("28670", "286710", "-28671"))
+  expect load_refusal(events(), [("28671", each("28670", "286710", "-28671"))])
     == "the saved layout was edited: its room doesn't match its variants, so restore a good copy"
 }
 

@@ -5,6 +5,9 @@ import oneword { Field, Layout, Variant }
 // A variant with one field.
 pub fn sized(name: Str, bits: Int) -> Variant { Variant(name, [Field("value", bits)]) }
 
+// A variant that's refused for its repeated field.
+pub fn with_x_twice(name: Str) -> Variant { Variant(name, [Field("x", 1), Field("x", 1)]) }
+
 pub fn click() -> Variant { Variant("click", [Field("x", 8), Field("y", 7)]) }
 
 pub fn key(code_bits: Int) -> Variant {
@@ -51,9 +54,13 @@ pub fn moves(versions: [List<Field>]) -> Layout {
 
 pub fn tags(layout: Layout) -> List<Text> { layout.encodings().map(each => each.tag_digits()) }
 
-pub fn load_edited(saved: Str, from: Str, to: Str) -> Layout {
+pub fn edited(saved: Str, from: Str, to: Str) -> Text {
   expect saved.contains(from)
-  Layout.load(saved.replace(from, to))
+  saved.replace(from, to)
+}
+
+pub fn load_edited(saved: Str, from: Str, to: Str) -> Layout {
+  Layout.load(edited(saved, from, to))
 }
 
 pub fn without_spaces(saved: Str) -> Text { saved.words().list().join("") }

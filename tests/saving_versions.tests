@@ -31,6 +31,36 @@ test "only a later version is saved with its number" {
   expect without_spaces(widened().save()) == without_spaces(widened_file)
 }
 
+test "a file with a byte-order mark, CR LF and sorted members is saved as it first was" {
+  sorted = """
+    \{
+      "free_words": "8191",
+      "variants": [
+        \{"fields": [
+          \{"bits": 8, "name": "x", "shift": 7},
+          \{"bits": 7, "name": "y", "shift": 0}
+        ], "is_retired": false, "name": "click", "tag": "0"},
+        \{"fields": [
+          \{"bits": 4, "name": "modifiers", "shift": 8},
+          \{"bits": 8, "name": "code", "shift": 0}
+        ], "is_retired": true, "name": "key", "tag": "1000"},
+        \{"fields": [], "is_retired": true, "name": "quit", "tag": "1001000000000000"},
+        \{"fields": [
+          \{"bits": 4, "name": "modifiers", "shift": 10},
+          \{"bits": 10, "name": "code", "shift": 0}
+        ], "is_retired": false, "name": "key", "tag": "11", "version": 2},
+        \{"fields": [
+          \{"bits": 12, "name": "lines", "shift": 0}
+        ], "is_retired": false, "name": "scroll", "tag": "1010"}
+      ],
+      "word_bits": 16
+    }
+    """
+
+  rewritten = "\u{feff}{sorted}\n".replace("\n", "\r\n")
+  expect Layout.load(rewritten).save() == widened().save()
+}
+
 test "an older version's words unpack after loading" {
   layout = Layout.load(widened_file)
   value = try layout.unpack(0x8141)
