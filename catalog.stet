@@ -46,6 +46,10 @@ pub type Catalog {
   claim every id, encoding in @encodings { 1 <= encoding.version <= id + 1 }
   claim versions_are_in_turn(@encodings)
 
+// Whether a variant is in use. An encoding's `is_retired` can't say, since it's also set on each
+// older version of a variant that's still in use.
+pub type Status = unknown | in_use(newest_id: Size) | retired(newest_id: Size)
+
 pub type LayoutError =
   | name_taken(variant: Text)
   | repeated_field(variant: Text, field: Text)
@@ -132,7 +136,12 @@ pub fn Catalog.add_versions(edit self, variants: [Variant]) {
   }
 }
 
-pub fn Catalog.newest(self, name: Str) -> read Encoding? { @encodings[try @ids.get(name)] }
+internal fn Catalog.status(self, name: Str) -> Status {
+  id = @ids.get(name) else return :unknown
+  if @encodings[id].is_retired { :retired(id) } else { :in_use(id) }
+}
+
+fn Catalog.newest(self, name: Str) -> read Encoding? { @encodings[try @ids.get(name)] }
 
 // Returns the ids of the variant's versions, oldest first. It only searches back as far as the
 // first version, so a variant that was never revised needs no search.
@@ -282,6 +291,8 @@ pub fn Catalog.add_version(edit self, variant: Variant) {
   claim @space.free_words == old @space.free_words - (1 << variant.payload_bits())
 
   version = (@newest(variant.name)?.version else 0) + 1
+
+  // The variant is out of use just until its new version is pushed.
   if version > 1 { @retire(variant.name) }
 
   spec retired = self

@@ -46,10 +46,11 @@ pub fn check(later: Catalog, earlier: Catalog) fails ContinuityError {
     after = later.encodings.get(id) else fail :missing(before.name)
     if after.name != before.name { fail :replaced(before.name, after.name) }
     if after.slots != before.slots { fail :different_fields(before.name) }
-    if before.is_retired and not after.is_retired { fail :no_longer_retired(before.name) }
+    if before.is_current() { continue }
+    if after.is_current() { fail :no_longer_retired(before.name) }
 
     // A retired variant can't be revised, so it must have been in use again to gain a version.
-    if before.is_retired and later.ids[before.name] != id and earlier.ids[before.name] == id {
+    if later.ids[before.name] != id and earlier.status(before.name) == :retired(id) {
       fail :no_longer_retired(before.name)
     }
   }

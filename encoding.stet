@@ -10,6 +10,7 @@ pub type Encoding {
   pub readonly version: Int,
   pub readonly slots: List<Slot>,
   pub readonly tag_bits: Bits,
+  // This is true for an older version, and for every version of a retired variant.
   pub readonly is_retired: Bool = false,
   internal readonly block: Block,
 }
@@ -77,6 +78,9 @@ internal fn Encoding.new(
 
   Encoding { name: variant.name, version, slots, tag_bits: word_bits - block.bits, block }
 }
+
+// Returns whether this is the newest version of a variant in use. No other can be packed.
+internal fn Encoding.is_current(self) -> Bool { not @is_retired }
 
 internal fn Encoding.retire(edit self) { @is_retired = true }
 

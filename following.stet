@@ -82,12 +82,12 @@ pub fn preview(catalog: Catalog, variants: [Variant]) -> Changes fails LayoutErr
   names = changed.map(variant => variant.name)
   proof filter_same(
     catalog.encodings,
-    encoding => not encoding.is_retired and not listed.has(encoding.name),
+    encoding => encoding.is_current() and not listed.has(encoding.name),
     encoding => not encoding.is_retired and not has_name(variants, encoding.name),
   )
 
   dropped =
-    catalog.encodings.filter(encoding => not encoding.is_retired and not listed.has(encoding.name))
+    catalog.encodings.filter(encoding => encoding.is_current() and not listed.has(encoding.name))
   prove identical(names, unmatched(variants, catalog.encodings).map(variant => variant.name))
   prove identical(
     dropped,
@@ -127,7 +127,7 @@ fn checked_names(catalog: Catalog, variants: [Variant]) -> Set<Text> fails Layou
   var seen = Set<Text>()
   for variant in variants {
     if seen.has(variant.name) { fail :name_taken(variant.name) }
-    if catalog.newest(variant.name)?.is_retired == true { fail :retired(variant.name) }
+    if catalog.status(variant.name) is :retired(_) { fail :retired(variant.name) }
     if variant.repeated_field() is some(field) { fail :repeated_field(variant.name, field) }
     seen.add(variant.name)
   }

@@ -238,7 +238,7 @@ pub fn Layout.id_of(self, name: Str) -> Id? {
 pub fn Layout.is_in_use(self, name: Str) -> Bool {
   claim result == any each in @encodings() { each.name == name and not each.is_retired }
 
-  @catalog.newest(name) is some(newest) and not newest.is_retired
+  @catalog.status(name) is :in_use(_)
 }
 
 // Packs a value for each field of the variant's newest version, in the order that they were listed.
@@ -273,10 +273,9 @@ pub fn Layout.pack_id(self, id: Id, values: [u64]) -> u64 fails PackError {
   }
 
   found = @catalog.encodings.get(id) else fail :unknown_id(id)
-  if found.is_retired {
-    newest = @catalog.newest(found.name) else panic("each name has a newest version")
-    if newest.is_retired { fail :retired(found.name) }
-    fail :replaced(found.name, found.version, newest.version)
+  if not found.is_current() {
+    :in_use(newest_id) = @catalog.status(found.name) else fail :retired(found.name)
+    fail :replaced(found.name, found.version, @catalog.encodings[newest_id].version)
   }
 
   found.pack(values)
@@ -325,11 +324,10 @@ pub fn Layout.upgrade(self, word: u64) -> u64 fails UpgradeError {
   }
 
   value = @unpack(word) else fail :unknown_word(word)
-  if not value.is_retired() { return word }
+  if value.encoding.is_current() { return word }
 
-  newest = @catalog.newest(value.name()) else panic("each name has a newest version")
-  if newest.is_retired { fail :retired(newest.name) }
-  upgrading.convert(word, value.encoding, newest)
+  :in_use(newest_id) = @catalog.status(value.name()) else fail :retired(value.name())
+  upgrading.convert(word, value.encoding, @catalog.encodings[newest_id])
 }
 
 // Whether the text is JSON that gives this layout's width, room, variants, tags and bit positions.

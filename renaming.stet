@@ -27,8 +27,13 @@ pub fn rename(edit catalog: Catalog, name: Str, field: Str, new_name: Str) fails
   claim if fails { identical(catalog, old catalog) }
   claim if succeeds { catalog.is_renamed_from(old catalog, name, field, new_name) }
 
-  newest = catalog.newest(name) else fail :unknown_name(name)
-  if newest.is_retired { fail :retired(name) }
+  newest_id = match catalog.status(name) {
+    :unknown => fail :unknown_name(name)
+    :retired(_) => fail :retired(name)
+    :in_use(id) => id
+  }
+
+  newest = catalog.encodings[newest_id]
   if not newest.has_field(field) { fail :unknown_field(name, field) }
   if newest.has_field(new_name) { fail :field_taken(name, new_name) }
 

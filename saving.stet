@@ -151,7 +151,7 @@ fn rebuild(saved: SavedLayout) -> Catalog fails LoadError {
     }
 
     // An older version is retired already, and its name means the newest.
-    if variant.is_retired and not catalog.encodings[id].is_retired { catalog.retire(variant.name) }
+    if variant.is_retired and catalog.encodings[id].is_current() { catalog.retire(variant.name) }
 
     expected = saved_variant(catalog.encodings[id])
     if variant.version != expected.version or variant.is_retired != expected.is_retired {
