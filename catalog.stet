@@ -27,7 +27,7 @@ pub type Catalog {
       @space.has_all_of(block)
     }
   }
-  // Each variant has the lowest tag of its length that those before it left free. Saved layouts
+  // Each version has the lowest tag of its length that those before it left free. Saved layouts
   // depend on this rule, so it can never change.
   claim every id, encoding in @encodings {
     every lower: Block {
@@ -200,7 +200,7 @@ pub fn Catalog.retire_all(edit self, names: [Text]) {
   }
 }
 
-// Marks a variant as retired. It keeps its block, so no other variant can get those words.
+// Marks a variant as retired. It keeps its block, so no other version can get those words.
 pub fn Catalog.retire(edit self, name: Text) {
   proved require @ids.has(name)
 
@@ -271,7 +271,7 @@ pub fn Catalog.free_words_after(self, variants: [Variant]) -> i128 fails LayoutE
   @space.free_words - needed
 }
 
-// Gives the variant a tag, and retires any older version of it.
+// Adds a version with this name and these fields, which replaces any older one.
 pub fn Catalog.add_version(edit self, variant: Variant) {
   proved require not @has_as_newest(variant) and variant.has_distinct_fields()
   proved require 1 << variant.payload_bits() <= @space.free_words
@@ -302,7 +302,7 @@ pub fn Catalog.add_version(edit self, variant: Variant) {
   proof adding_keeps_the_versions(retired, @encodings)
 }
 
-// Whether none of the first `count` variants has a word in the block.
+// Whether none of the first `count` versions has a word in the block.
 spec fn is_unused(block: Block, encodings: [Encoding], count: Int) -> Bool {
   every id, encoding in encodings { id >= count or encoding.block.is_apart_from(block) }
 }
@@ -396,23 +396,23 @@ pub proof fn versions_rise(catalog: Catalog) {
   }
 }
 
-// If a catalog's variants are added to another in turn, none has its name's newest fields.
-pub proof fn next_version_differs(whole: Catalog, start: Catalog, variants: [Variant]) {
+// If a catalog's versions are added to another in turn, none has its name's newest fields.
+pub proof fn next_version_differs(whole: Catalog, start: Catalog, versions: [Variant]) {
   spec id = start.encodings.size
 
-  require whole.lists(variants), id < variants.size, start.lists(variants[..id])
+  require whole.lists(versions), id < versions.size, start.lists(versions[..id])
 
-  claim not start.has_as_newest(variants[id])
+  claim not start.has_as_newest(versions[id])
 
-  if start.ids.get(variants[id].name) is some(newest) {
+  if start.ids.get(versions[id].name) is some(newest) {
     prove whole.encodings[id].revises(whole.encodings[newest])
-    if start.has_as_newest(variants[id]) {
-      fields_fix_the_slots(whole.encodings[newest], whole.encodings[id], variants[id])
+    if start.has_as_newest(versions[id]) {
+      fields_fix_the_slots(whole.encodings[newest], whole.encodings[id], versions[id])
     }
   }
 }
 
-// If the first `count` variants have the same names, they have the same versions.
+// If the first `count` versions have the same names, they have the same numbers.
 pub proof fn names_fix_the_versions(a: Catalog, b: Catalog, count: Int) {
   require 0 <= count <= a.encodings.size, count <= b.encodings.size
   require every id in 0..count { a.encodings[id].name == b.encodings[id].name }
@@ -427,34 +427,34 @@ pub proof fn names_fix_the_versions(a: Catalog, b: Catalog, count: Int) {
   }
 }
 
-// A catalog's variants all have distinct fields, and would fit in an empty one.
-pub proof fn listed_variants_fit(catalog: Catalog, variants: [Variant]) {
-  require catalog.lists(variants)
+// A catalog's versions all have distinct fields, and would fit in an empty one.
+pub proof fn listed_versions_fit(catalog: Catalog, versions: [Variant]) {
+  require catalog.lists(versions)
 
-  claim every variant in variants { variant.has_distinct_fields() }
-  claim pattern_count(variants) + catalog.space.free_words == 1 << catalog.word_bits
+  claim every version in versions { version.has_distinct_fields() }
+  claim pattern_count(versions) + catalog.space.free_words == 1 << catalog.word_bits
 
-  prove every id, variant in variants {
-    catalog.encodings[id].block.bits == variant.fields.sum(field => field.bits)
+  prove every id, version in versions {
+    catalog.encodings[id].block.bits == version.fields.sum(field => field.bits)
   }
 }
 
-// The tags and bit positions depend only on the word's width, and on the variants in their order.
+// The tags and bit positions depend only on the word's width, and on the versions in their order.
 // It makes no difference which were added together, or retired.
-pub proof fn variants_fix_the_layout(a: Catalog, b: Catalog, variants: [Variant]) {
-  require a.word_bits == b.word_bits, a.lists(variants), b.lists(variants)
+pub proof fn versions_fix_the_layout(a: Catalog, b: Catalog, versions: [Variant]) {
+  require a.word_bits == b.word_bits, a.lists(versions), b.lists(versions)
 
   claim a.reads_like(b)
 
-  prove every id, variant in variants { a.encodings[id].slots == b.encodings[id].slots } by {
-    fields_fix_the_slots(a.encodings[id], b.encodings[id], variant)
+  prove every id, version in versions { a.encodings[id].slots == b.encodings[id].slots } by {
+    fields_fix_the_slots(a.encodings[id], b.encodings[id], version)
   }
 
-  fields_fix_the_tags(a, b, variants.size)
-  names_fix_the_versions(a, b, variants.size)
+  fields_fix_the_tags(a, b, versions.size)
+  names_fix_the_versions(a, b, versions.size)
 }
 
-// If the first `count` variants have the same fields, they have the same tags, whatever follows.
+// If the first `count` versions have the same fields, they have the same tags, whatever follows.
 pub proof fn fields_fix_the_tags(a: Catalog, b: Catalog, count: Int) {
   require a.word_bits == b.word_bits, 0 <= count <= a.encodings.size, count <= b.encodings.size
   require every id in 0..count { a.encodings[id].slots == b.encodings[id].slots }
@@ -471,7 +471,7 @@ pub proof fn fields_fix_the_tags(a: Catalog, b: Catalog, count: Int) {
   }
 }
 
-// Whether the two have the same width, room, variants, tags and fields, whichever are retired.
+// Whether the two have the same width, room, versions, tags and fields, whichever are retired.
 pub spec fn Catalog.reads_like(self, other: Catalog) -> Bool {
   @word_bits == other.word_bits
     and @space.free_words == other.space.free_words
@@ -512,8 +512,9 @@ pub spec fn Catalog.never_had_field(self, name: Str, field: Str) -> Bool {
   }
 }
 
-// Whether it has just these variants, in this order.
-pub spec fn Catalog.lists(self, variants: [Variant]) -> Bool {
-  @encodings.size == variants.size
-    and every id, variant in variants { @encodings[id].encodes(variant) }
+// Whether it has just these versions, in this order. Each is given as its name and fields, so
+// a name may be repeated.
+pub spec fn Catalog.lists(self, versions: [Variant]) -> Bool {
+  @encodings.size == versions.size
+    and every id, version in versions { @encodings[id].encodes(version) }
 }

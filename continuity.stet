@@ -30,7 +30,7 @@ pub fn check(later: Catalog, earlier: Catalog) fails ContinuityError {
     fail :different_width(earlier.word_bits, later.word_bits)
   }
 
-  // Tags aren't compared. A variant's tag can only differ if its fields do, or an earlier one's.
+  // Tags aren't compared. A version's tag can only differ if its fields do, or an earlier one's.
   for id, before in earlier.encodings {
     invariant id <= later.encodings.size
     invariant every i in 0..id {

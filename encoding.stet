@@ -108,7 +108,7 @@ pub fn Encoding.payload_bits(self) -> Bits {
   @block.bits
 }
 
-// Returns the number in the highest `tag_bits` bits of each of the variant's words.
+// Returns the number in the highest `tag_bits` bits of each of this version's words.
 pub fn Encoding.tag(self) -> u64 {
   claim every word: u64 { @owns(word) == (word / (1 << @payload_bits()) == result) } by {
     cases @block.bits
@@ -119,7 +119,7 @@ pub fn Encoding.tag(self) -> u64 {
   if @block.bits == 64 { 0 } else { @block.first >> @block.bits }
 }
 
-// Returns the tag as binary digits. It's empty for a variant that fills the word.
+// Returns the tag as binary digits. It's empty for a version that fills the word.
 pub fn Encoding.tag_digits(self) -> Text {
   claim result.bytes == binary_digits(@tag(), @tag_bits)
   claim result.size == @tag_bits and value_of_digits(result, 2) == @tag()
@@ -175,17 +175,17 @@ internal fn Encoding.pack(self, values: [u64]) -> u64 fails PackError {
   word
 }
 
-// Whether the word has this variant's tag.
+// Whether the word has this version's tag.
 pub spec fn Encoding.owns(self, word: u64) -> Bool { @block.has(word) }
 
-// Whether the word has this variant's tag, and these values in its fields.
+// Whether the word has this version's tag, and these values in its fields.
 pub spec fn Encoding.holds(self, word: u64, values: [u64]) -> Bool {
   @owns(word)
     and values.size == @slots.size
     and every i, slot in @slots { slot.value_in(word) == values[i] }
 }
 
-// Whether the variant is in use, and there's one value for each field, within that field's width.
+// Whether this version is current, and there's one value for each field, within that field's width.
 pub spec fn Encoding.accepts(self, values: [u64]) -> Bool {
   not @is_retired
     and values.size == @slots.size
@@ -244,7 +244,7 @@ pub spec fn binary_digits(number: Int, count: Int) -> [u8] {
 
 pub spec fn width_of(slots: [Slot]) -> Int { slots.sum(slot => slot.bits) }
 
-// Two encodings of one variant put its fields in the same places.
+// Two versions with the same name and fields put those fields in the same places.
 internal proof fn fields_fix_the_slots(a: Encoding, b: Encoding, variant: Variant) {
   require a.encodes(variant), b.encodes(variant)
 

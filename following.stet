@@ -135,7 +135,7 @@ fn checked_names(catalog: Catalog, variants: [Variant]) -> Set<Text> fails Layou
   seen
 }
 
-// Whether a version that's in use has the variant's name and fields.
+// Whether a current version has the variant's name and fields.
 pub spec fn is_matched(variant: Variant, encodings: [Encoding]) -> Bool {
   any encoding in encodings { not encoding.is_retired and encoding.encodes(variant) }
 }

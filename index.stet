@@ -1,6 +1,6 @@
-// Finds the variant that a word belongs to, by a binary search.
+// Finds the version that a word belongs to, by a binary search.
 //
-// A radix tree was no faster, from 8 variants to 65,536, and took far more memory.
+// A radix tree was no faster, from 8 versions to 65,536, and took far more memory.
 
 import ./catalog { Catalog }
 import ./encoding { Encoding }

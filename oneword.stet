@@ -1,7 +1,11 @@
 // Fits many variants in one fixed-width word.
 //
-// A variant's tag takes all the bits that its fields leave, so a large payload gets a short tag,
-// and no tag is the start of another.
+// A variant is known by its name, and gets a new version whenever its fields change. Each version
+// has an id, a tag and an `Encoding` of its own. A tag takes all the bits that the fields leave, so
+// a large payload gets a short tag, and no tag is the start of another.
+//
+// A variant is in use until it's retired, and until then its newest version is the current one.
+// Every version that isn't current has `is_retired` set, so that flag only describes a version.
 
 pub module
 
@@ -281,14 +285,14 @@ pub fn Layout.pack_id(self, id: Id, values: [u64]) -> u64 fails PackError {
   found.pack(values)
 }
 
-// Returns none if no variant has the word's tag, as when a later layout wrote it, or if it has bits
+// Returns none if no version has the word's tag, as when a later layout wrote it, or if it has bits
 // above the layout's width.
 pub fn Layout.unpack(self, word: u64) -> Value? {
   claim never panics
   claim never allocates
   claim terminates
 
-  // This holds for every variant, so the word can't belong to two.
+  // This holds for every version, so the word can't belong to two.
   claim every id, each in @encodings() { each.owns(word) == (result?.id == id) }
   claim if result is some(value) {
     0 <= value.id < @encodings().size
@@ -330,10 +334,10 @@ pub fn Layout.upgrade(self, word: u64) -> u64 fails UpgradeError {
   upgrading.convert(word, value.encoding, @catalog.encodings[newest_id])
 }
 
-// Whether the text is JSON that gives this layout's width, room, variants, tags and bit positions.
+// Whether the text is JSON that gives this layout's width, room, versions, tags and bit positions.
 pub spec fn Layout.is_described_by(self, text: [u8]) -> Bool { saving.describes(text, @catalog) }
 
-// Whether the two have the same width, room and variants, with the same ids, tags and fields, and
+// Whether the two have the same width, room and versions, with the same ids, tags and fields, and
 // the same ones retired.
 pub spec fn Layout.is_same_as(self, other: Layout) -> Bool { @catalog.is_same_as(other.catalog) }
 
@@ -369,7 +373,7 @@ pub fn Value.version(self) -> Int { @encoding.version }
 // An older version counts as retired. For the variant itself, ask `Layout.is_in_use`.
 pub fn Value.is_retired(self) -> Bool { @encoding.is_retired }
 
-// Returns the field at a position in the variant's list of fields.
+// Returns the field at a position among the fields of the word's own version.
 pub fn Value.field_at(self, at: Int) -> u64 {
   require 0 <= at < @encoding.slots.size
 
@@ -383,7 +387,7 @@ pub fn Value.field_at(self, at: Int) -> u64 {
   @encoding.slots[at].read_from(@word)
 }
 
-// Returns none if the variant has no field of that name.
+// Returns none if the word's version has no field of that name.
 pub fn Value.field(self, name: Str) -> u64? {
   claim (result is none) == every slot in @encoding.slots { slot.name != name }
   claim every at, slot in @encoding.slots {

@@ -1,8 +1,8 @@
 // Laws about several calls. This file is only here for its proofs, and users can't import it.
 
 import ./catalog {
-  fields_fix_the_tags, listed_variants_fit, names_fix_the_versions, next_version_differs,
-  variants_fix_the_layout,
+  fields_fix_the_tags, listed_versions_fit, names_fix_the_versions, next_version_differs,
+  versions_fix_the_layout,
 }
 import ./continuity { retired_ids_stay }
 import ./encoding { Encoding, fields_fix_the_slots, fields_fix_the_word }
@@ -10,7 +10,7 @@ import ./following { is_listed, is_matched, unmatched }
 import ./oneword { Field, Id, Layout, LoadError, Variant }
 import ./variant { are_distinct, has_name, pattern_count }
 
-// What's packed unpacks as the same variant, with the same values.
+// What's packed unpacks as the same version, with the same values.
 pub fn unpack_undoes_pack(layout: Layout, id: Id, values: [u64]) -> Bool {
   claim result
 
@@ -41,7 +41,7 @@ pub fn pack_undoes_unpack(layout: Layout, word: u64) -> Bool {
   packed == word and by_name == word
 }
 
-// No word is two variants, or two values of one.
+// No word is two versions, or two values of one.
 pub proof fn words_are_unambiguous(
   layout: Layout,
   a: Id,
@@ -300,7 +300,7 @@ pub fn words_keep_their_meaning(take layout: Layout, word: u64, steps: [Step]) -
   first = copy layout
   meant = first.unpack(word) else return true
   for step in steps {
-    // The word's variant keeps its id, its tag and its fields.
+    // The word's version keeps its id, its tag and its fields.
     invariant layout.encodings().size > meant.id
       and layout.encodings()[meant.id].is_laid_out_like(meant.encoding)
     invariant if has_no_rename(steps) { layout.encodings()[meant.id].slots == meant.encoding.slots }
@@ -316,8 +316,7 @@ pub fn words_keep_their_meaning(take layout: Layout, word: u64, steps: [Step]) -
     and value.fields() == meant.fields()
 }
 
-// Once a variant is retired, none of its words is ever packed again, by any variant in any
-// release.
+// No word of a retired variant or an older version is ever packed again, by any id in any release.
 pub fn retired_words_never_return(
   take layout: Layout,
   word: u64,
@@ -355,8 +354,8 @@ pub fn checked_words_keep_their_meaning(later: Layout, earlier: Layout, word: u6
     and value.fields() == meant.fields()
 }
 
-// If the check passes, no word of a variant that was retired is packed again, by any variant, in
-// the later layout or in any that's made from it.
+// If the check passes, no word of a retired variant or an older version is packed again, by any id,
+// in the later layout or in any that's made from it.
 pub fn checked_retired_words_never_return(
   take later: Layout,
   earlier: Layout,
@@ -438,8 +437,8 @@ fn add_next_version(edit layout: Layout, later: Layout) {
 
   // All the versions fit, and the first ones use just this layout's words, so the next fits in its
   // room.
-  proof listed_variants_fit(later.catalog, all)
-  proof listed_variants_fit(layout.catalog, all[..id])
+  proof listed_versions_fit(later.catalog, all)
+  proof listed_versions_fit(layout.catalog, all[..id])
   prove pattern_count(all)
     == pattern_count(all[..id]) + pattern_count([next]) + pattern_count(all[id + 1..])
 

@@ -1,6 +1,6 @@
 // A layout as JSON.
 //
-// Loading lays the saved variants out again, in the order that they were added, and then compares
+// Loading lays the saved versions out again, in the order that they were added, and then compares
 // the result with the text. So a loaded layout keeps every rule that a new one does, though an edit
 // or a merge that leaves the text consistent isn't noticed. It also means that the way space.stet
 // chooses blocks is part of this format.
@@ -9,17 +9,17 @@ import json { Json }
 
 import ./block { Bits }
 import ./catalog {
-  Catalog, LayoutError, WordBits, listed_variants_fit, next_version_differs,
-  variants_fix_the_layout, versions_rise,
+  Catalog, LayoutError, WordBits, listed_versions_fit, next_version_differs,
+  versions_fix_the_layout, versions_rise,
 }
 import ./encoding { Encoding, binary_digits }
 import ./variant { Field, Variant, pattern_count }
 
-// `free_words` shows if variants are missing from the end of the list, which moves no other tag.
+// `free_words` shows if versions are missing from the end of the list, which moves no other tag.
 data SavedLayout { word_bits: WordBits, variants: List<SavedVariant>, free_words: i128 }
 
-// A first version has no `version` member, so that releases from before versions can read a layout
-// until one of its variants is revised.
+// One version of a variant. A first version has no `version` member, so that releases from before
+// versions can read a layout until one of its variants is revised.
 data SavedVariant {
   name: Text,
   version: Int?,
@@ -47,7 +47,7 @@ LoadError is Shown {
       :impossible(reason) => "the saved variants can't be laid out: {reason}"
       :moved(variant) =>
         "the saved layout was edited: the tag or fields of {variant} aren't where they belong"
-      // This gives no number, since the right one would make a file that has lost a variant load.
+      // This gives no number, since the right one would make a file that has lost a version load.
       :wrong_room(..) =>
         "the saved layout was edited: its room doesn't match its variants, so restore a good copy"
       :wrong_versions(variant) =>
@@ -93,7 +93,7 @@ fn rebuild(saved: SavedLayout) -> Catalog fails LoadError {
 
   variants = saved.variants.map(listed_variant)
 
-  // If some layout was saved as this, its variants fit again, and get the same tags again.
+  // If some layout was saved as this, its versions fit again, and get the same tags again.
   prove every original: Catalog {
     if saved.describes(original) { original.lists(variants) }
   }
@@ -104,7 +104,7 @@ fn rebuild(saved: SavedLayout) -> Catalog fails LoadError {
     }
   } by {
     if saved.describes(original) {
-      listed_variants_fit(original, variants)
+      listed_versions_fit(original, variants)
       versions_rise(original)
     }
   }
@@ -132,7 +132,7 @@ fn rebuild(saved: SavedLayout) -> Catalog fails LoadError {
   prove every original: Catalog {
     if saved.describes(original) { added.reads_like(original) }
   } by {
-    if saved.describes(original) { variants_fix_the_layout(added, original, variants) }
+    if saved.describes(original) { versions_fix_the_layout(added, original, variants) }
   }
 
   prove every original: Catalog {
