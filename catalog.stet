@@ -136,7 +136,7 @@ pub fn Catalog.add_versions(edit self, variants: [Variant]) {
   }
 }
 
-internal fn Catalog.status(self, name: Str) -> Status {
+pub fn Catalog.status(self, name: Str) -> Status {
   id = @ids.get(name) else return :unknown
   if @encodings[id].is_retired { :retired(id) } else { :in_use(id) }
 }

@@ -163,7 +163,7 @@ pub spec fn can_follow(catalog: Catalog, variants: [Variant]) -> Bool {
 }
 
 // Whether these are the names, in order, and the room that following the list should report.
-pub spec fn Changes.describe(self, catalog: Catalog, variants: [Variant]) -> Bool {
+internal spec fn Changes.describe(self, catalog: Catalog, variants: [Variant]) -> Bool {
   changed = unmatched(variants, catalog.encodings)
   names = changed.map(variant => variant.name)
   dropped = catalog.encodings.filter(

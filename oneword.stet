@@ -12,7 +12,7 @@ pub module
 must only panic explicitly
 
 import ./block
-import ./catalog { are_new }
+import ./catalog { Catalog, are_new }
 import ./continuity
 import ./encoding
 import ./following { can_follow, is_listed, is_matched, unmatched }
@@ -23,14 +23,9 @@ import ./saving
 import ./slot
 import ./upgrading { has_same_values, loses_nothing }
 import ./variant { pattern_count }
-import ./space
 
-pub type Block = block.Block
-
-pub type Space = space.Space
-
-pub type Catalog = catalog.Catalog
-
+// These are all the types that users get from other modules. If check asks for one more, such as
+// Catalog, make the method that mentions it `internal`: a Catalog's methods trust their callers.
 pub type Bits = block.Bits
 pub type WordBits = catalog.WordBits
 pub type Field = variant.Field
