@@ -1,9 +1,11 @@
 // Every version of a variant that has been given a tag, and the words that are still free.
 
 import ./block { Block }
-import ./encoding { Encoding, fields_fix_the_slots }
+import ./encoding { Encoding }
 import ./space { Space }
 import ./variant { Variant, are_distinct, has_name, pattern_count }
+
+part lemmas/versions
 
 pub type WordBits = Int where 1 <= it <= 64
 
@@ -303,7 +305,7 @@ pub fn Catalog.add_version(edit self, variant: Variant) {
 }
 
 // Whether none of the first `count` versions has a word in the block.
-spec fn is_unused(block: Block, encodings: [Encoding], count: Int) -> Bool {
+pub spec fn is_unused(block: Block, encodings: [Encoding], count: Int) -> Bool {
   every id, encoding in encodings { id >= count or encoding.block.is_apart_from(block) }
 }
 
@@ -325,149 +327,6 @@ spec fn versions_are_in_turn(encodings: [Encoding]) -> Bool {
 pub spec fn are_new(variants: [Variant], encodings: [Encoding]) -> Bool {
   are_distinct(variants) and every variant in variants {
     every encoding in encodings { encoding.name != variant.name }
-  }
-}
-
-proof fn retiring_keeps_the_versions(before: [Encoding], after: [Encoding]) {
-  require versions_are_in_turn(before), after.size == before.size
-  require every id, encoding in after { encoding.reads_like(before[id]) }
-
-  claim versions_are_in_turn(after)
-}
-
-proof fn adding_keeps_the_versions(before: Catalog, after: [Encoding]) {
-  require after.size == before.encodings.size + 1
-
-  spec added = after[before.encodings.size]
-
-  require every id, encoding in before.encodings { after[id] == encoding }
-  require if before.ids.get(added.name) is some(id) {
-    added.revises(after[id])
-  } else {
-    added.version == 1
-  }
-
-  claim versions_are_in_turn(after)
-
-  versions_rise(before)
-}
-
-proof fn renaming_keeps_the_versions(
-  before: Catalog,
-  after: [Encoding],
-  name: Str,
-  field: Str,
-  new_name: Str,
-) {
-  require before.never_had_field(name, new_name), after.size == before.encodings.size
-  require every id, was in before.encodings {
-    if was.name == name {
-      after[id].is_renamed_from(was, field, new_name)
-    } else {
-      after[id] == was
-    }
-  }
-
-  claim versions_are_in_turn(after)
-}
-
-proof fn no_version_is_skipped(catalog: Catalog, id: Int) {
-  require 0 <= id < catalog.encodings.size
-
-  spec later = catalog.encodings[id]
-
-  claim every at in 0..later.version {
-    any each in catalog.encodings { each.name == later.name and each.version == at + 1 }
-  }
-
-  decreases id
-
-  if catalog.encodings[..id].find_where(each => later.revises(each)) is some(previous) {
-    no_version_is_skipped(catalog, previous)
-  }
-}
-
-// Of two versions of a name, the one with the higher id has the higher number.
-pub proof fn versions_rise(catalog: Catalog) {
-  claim every j, later in catalog.encodings {
-    every i in 0..j {
-      catalog.encodings[i].name != later.name or catalog.encodings[i].version < later.version
-    }
-  }
-}
-
-// If a catalog's versions are added to another in turn, none has its name's newest fields.
-pub proof fn next_version_differs(whole: Catalog, start: Catalog, versions: [Variant]) {
-  spec id = start.encodings.size
-
-  require whole.lists(versions), id < versions.size, start.lists(versions[..id])
-
-  claim not start.has_as_newest(versions[id])
-
-  if start.ids.get(versions[id].name) is some(newest) {
-    prove whole.encodings[id].revises(whole.encodings[newest])
-    if start.has_as_newest(versions[id]) {
-      fields_fix_the_slots(whole.encodings[newest], whole.encodings[id], versions[id])
-    }
-  }
-}
-
-// If the first `count` versions have the same names, they have the same numbers.
-pub proof fn names_fix_the_versions(a: Catalog, b: Catalog, count: Int) {
-  require 0 <= count <= a.encodings.size, count <= b.encodings.size
-  require every id in 0..count { a.encodings[id].name == b.encodings[id].name }
-
-  claim every id in 0..count { a.encodings[id].version == b.encodings[id].version }
-
-  if count > 0 {
-    id = count - 1
-    names_fix_the_versions(a, b, id)
-    prove a.encodings[id].version <= b.encodings[id].version
-    prove b.encodings[id].version <= a.encodings[id].version
-  }
-}
-
-// A catalog's versions all have distinct fields, and would fit in an empty one.
-pub proof fn listed_versions_fit(catalog: Catalog, versions: [Variant]) {
-  require catalog.lists(versions)
-
-  claim every version in versions { version.has_distinct_fields() }
-  claim pattern_count(versions) + catalog.space.free_words == 1 << catalog.word_bits
-
-  prove every id, version in versions {
-    catalog.encodings[id].block.bits == version.fields.sum(field => field.bits)
-  }
-}
-
-// The tags and bit positions depend only on the word's width, and on the versions in their order.
-// It makes no difference which were added together, or retired.
-pub proof fn versions_fix_the_layout(a: Catalog, b: Catalog, versions: [Variant]) {
-  require a.word_bits == b.word_bits, a.lists(versions), b.lists(versions)
-
-  claim a.reads_like(b)
-
-  prove every id, version in versions { a.encodings[id].slots == b.encodings[id].slots } by {
-    fields_fix_the_slots(a.encodings[id], b.encodings[id], version)
-  }
-
-  fields_fix_the_tags(a, b, versions.size)
-  names_fix_the_versions(a, b, versions.size)
-}
-
-// If the first `count` versions have the same fields, they have the same tags, whatever follows.
-pub proof fn fields_fix_the_tags(a: Catalog, b: Catalog, count: Int) {
-  require a.word_bits == b.word_bits, 0 <= count <= a.encodings.size, count <= b.encodings.size
-  require every id in 0..count { a.encodings[id].slots == b.encodings[id].slots }
-
-  claim every id in 0..count { a.encodings[id].block == b.encodings[id].block }
-
-  if count > 0 {
-    id = count - 1
-    fields_fix_the_tags(a, b, id)
-
-    // Each one's block was free in the other, so neither can be the lower.
-    prove is_unused(a.encodings[id].block, b.encodings, id)
-      and is_unused(b.encodings[id].block, a.encodings, id)
   }
 }
 

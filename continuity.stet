@@ -1,6 +1,7 @@
 // Whether some run of extensions and followed lists could have made one layout from another.
 
-import ./catalog { Catalog, fields_fix_the_tags, names_fix_the_versions }
+import ./catalog { Catalog }
+import ./lemmas/replaying { fields_fix_the_tags, names_fix_the_versions }
 
 // Each `variant` is a name in the earlier layout.
 pub type ContinuityError =

@@ -8,11 +8,9 @@
 import json { Json }
 
 import ./block { Bits }
-import ./catalog {
-  Catalog, LayoutError, WordBits, listed_versions_fit, next_version_differs,
-  versions_fix_the_layout, versions_rise,
-}
+import ./catalog { Catalog, LayoutError, WordBits, versions_rise }
 import ./encoding { Encoding, binary_digits }
+import ./lemmas/replaying { listed_versions_fit, next_version_differs, versions_fix_the_layout }
 import ./variant { Field, Variant, pattern_count }
 
 // `free_words` shows if versions are missing from the end of the list, which moves no other tag.
