@@ -52,28 +52,6 @@ pub type Catalog {
 // older version of a variant that's still in use.
 pub type Status = unknown | in_use(newest_id: Size) | retired(newest_id: Size)
 
-pub type LayoutError =
-  | name_taken(variant: Text)
-  | repeated_field(variant: Text, field: Text)
-  | too_wide(variant: Text, payload_bits: Int, word_bits: Int)
-  | no_room(needed_words: i128, free_words: i128)
-  | unknown_name(variant: Text)
-  | retired(variant: Text)
-
-LayoutError is Shown {
-  fn text(self) -> Text {
-    match self {
-      :name_taken(variant) => "another variant is already named {variant}"
-      :repeated_field(variant, field) => "{variant} has two fields named {field}"
-      :too_wide(variant, payload_bits, word_bits) =>
-        "the fields of {variant} take {payload_bits} bits, but a word has {word_bits}"
-      :no_room(needed, free) => "too few words are free: the variants need {needed}, of {free} left"
-      :unknown_name(variant) => "there's no variant named {variant} to retire"
-      :retired(variant) => "{variant} is listed, but it's retired for good"
-    }
-  }
-}
-
 pub fn Catalog.new(word_bits: WordBits) -> Catalog {
   claim result.word_bits == word_bits and result.encodings.size == 0
   claim result.space.free_words == 1 << word_bits
@@ -81,28 +59,8 @@ pub fn Catalog.new(word_bits: WordBits) -> Catalog {
   Catalog { word_bits, encodings: [], ids: Map(), space: Space.new(word_bits) }
 }
 
-// Gives a tag to each of the variants, or else to none of them.
-pub fn Catalog.add_all(edit self, variants: [Variant]) fails LayoutError {
-  spec before = old @encodings
-
-  claim succeeds == (are_new(variants, before) and pattern_count(variants) <= old @space.free_words)
-  claim if fails { identical(self, old self) }
-  claim @word_bits == old @word_bits
-  claim if succeeds {
-    @encodings.size == before.size + variants.size
-      and (every id, encoding in before { @encodings[id] == encoding })
-      and (every at, variant in variants { @encodings[before.size + at].encodes(variant) })
-      and (every id in before.size..@encodings.size { not @encodings[id].is_retired })
-      and @space.free_words == old @space.free_words - pattern_count(variants)
-  }
-
-  @check_names(variants)
-  _ = @free_words_after(variants)
-  @add_versions(variants)
-}
-
-// Makes each of the variants the newest version of its name.
-pub fn Catalog.add_versions(edit self, variants: [Variant]) {
+// Makes each of the variants the newest version of its name. The caller has checked the list.
+pub fn Catalog.add_all_unchecked(edit self, variants: [Variant]) {
   proved require are_distinct(variants) and pattern_count(variants) <= @space.free_words
   proved require every variant in variants { not @has_as_newest(variant) }
 
@@ -134,8 +92,39 @@ pub fn Catalog.add_versions(edit self, variants: [Variant]) {
     invariant every id in before.size..@encodings.size { not @encodings[id].is_retired }
     invariant @space.free_words == old @space.free_words - pattern_count(variants[..at])
 
-    @add_version(variant)
+    @add_unchecked(variant)
   }
+}
+
+// Adds a version with this name and these fields, which replaces any older one.
+pub fn Catalog.add_unchecked(edit self, variant: Variant) {
+  proved require not @has_as_newest(variant) and variant.has_distinct_fields()
+  proved require 1 << variant.payload_bits() <= @space.free_words
+
+  claim @word_bits == old @word_bits and @encodings.size == old @encodings.size + 1
+  claim every id, before in old @encodings {
+    @encodings[id].reads_like(before)
+      and @encodings[id].is_retired == (before.is_retired or before.name == variant.name)
+  }
+
+  claim every name: Text {
+    name == variant.name or @ids.get(name) == (old @ids).get(name)
+  }
+
+  claim @encodings[old @encodings.size].encodes(variant)
+  claim not @encodings[old @encodings.size].is_retired
+  claim @space.free_words == old @space.free_words - (1 << variant.payload_bits())
+
+  version = (@newest(variant.name)?.version else 0) + 1
+
+  // The variant is out of use just until its new version is pushed.
+  if version > 1 { @retire(variant.name) }
+
+  spec retired = self
+  block = @space.allocate(variant.payload_bits()) else panic("the room was checked")
+  @ids[variant.name] = @encodings.size
+  @encodings.push(Encoding.new(variant, version, block, @word_bits))
+  proof adding_keeps_the_versions(retired, @encodings)
 }
 
 pub fn Catalog.status(self, name: Str) -> Status {
@@ -239,71 +228,6 @@ pub fn Catalog.rename_field(edit self, name: Str, field: Str, new_name: Str) {
   proof renaming_keeps_the_versions(old self, @encodings, name, field, new_name)
 }
 
-fn Catalog.check_names(self, variants: [Variant]) fails LayoutError {
-  claim succeeds == are_new(variants, @encodings)
-
-  var seen = Set<Text>()
-  for at, variant in variants {
-    invariant every i in 0..at { seen.has(variants[i].name) }
-    invariant every name in seen {
-      any i in 0..at { variants[i].name == name }
-    }
-
-    if @ids.has(variant.name) or seen.has(variant.name) { fail :name_taken(variant.name) }
-    if variant.repeated_field() is some(field) { fail :repeated_field(variant.name, field) }
-    seen.add(variant.name)
-  }
-}
-
-// Returns how many words would be left if the variants were given tags.
-pub fn Catalog.free_words_after(self, variants: [Variant]) -> i128 fails LayoutError {
-  claim succeeds == (pattern_count(variants) <= @space.free_words)
-  claim if succeeds { result == @space.free_words - pattern_count(variants) }
-
-  var needed: i128 = 0
-  for at, variant in variants {
-    invariant needed == pattern_count(variants[..at]) and needed <= at << 64
-
-    bits = variant.payload_bits()
-    if bits > @word_bits { fail :too_wide(variant.name, bits, @word_bits) }
-    needed += i128(1) << bits
-  }
-
-  if needed > @space.free_words { fail :no_room(needed, @space.free_words) }
-  @space.free_words - needed
-}
-
-// Adds a version with this name and these fields, which replaces any older one.
-pub fn Catalog.add_version(edit self, variant: Variant) {
-  proved require not @has_as_newest(variant) and variant.has_distinct_fields()
-  proved require 1 << variant.payload_bits() <= @space.free_words
-
-  claim @word_bits == old @word_bits and @encodings.size == old @encodings.size + 1
-  claim every id, before in old @encodings {
-    @encodings[id].reads_like(before)
-      and @encodings[id].is_retired == (before.is_retired or before.name == variant.name)
-  }
-
-  claim every name: Text {
-    name == variant.name or @ids.get(name) == (old @ids).get(name)
-  }
-
-  claim @encodings[old @encodings.size].encodes(variant)
-  claim not @encodings[old @encodings.size].is_retired
-  claim @space.free_words == old @space.free_words - (1 << variant.payload_bits())
-
-  version = (@newest(variant.name)?.version else 0) + 1
-
-  // The variant is out of use just until its new version is pushed.
-  if version > 1 { @retire(variant.name) }
-
-  spec retired = self
-  block = @space.allocate(variant.payload_bits()) else panic("the room was checked")
-  @ids[variant.name] = @encodings.size
-  @encodings.push(Encoding.new(variant, version, block, @word_bits))
-  proof adding_keeps_the_versions(retired, @encodings)
-}
-
 // Whether none of the first `count` versions has a word in the block.
 pub spec fn is_unused(block: Block, encodings: [Encoding], count: Int) -> Bool {
   every id, encoding in encodings { id >= count or encoding.block.is_apart_from(block) }
@@ -321,13 +245,6 @@ spec fn versions_are_in_turn(encodings: [Encoding]) -> Bool {
     and every j, later in encodings {
       later.version == 1 or any i in 0..j { later.revises(encodings[i]) }
     }
-}
-
-// Whether each variant has a name of its own, and so does each of its fields.
-pub spec fn are_new(variants: [Variant], encodings: [Encoding]) -> Bool {
-  are_distinct(variants) and every variant in variants {
-    every encoding in encodings { encoding.name != variant.name }
-  }
 }
 
 // Whether the two have the same width, room, versions, tags and fields, whichever are retired.

@@ -1,7 +1,8 @@
 // Changes a layout to match the user's whole list of variants.
 
-import ./catalog { Catalog, LayoutError }
+import ./catalog { Catalog }
 import ./encoding { Encoding }
+import ./listing { LayoutError, check_room, words_needed }
 import ./room { Room }
 import ./variant { Variant, are_distinct, has_name, pattern_count }
 
@@ -67,7 +68,7 @@ pub fn follow(edit catalog: Catalog, variants: [Variant]) -> Changes fails Layou
     any encoding in before { encoding.name == name }
   }
 
-  catalog.add_versions(changed_variants(catalog, variants))
+  catalog.add_all_unchecked(changed_variants(catalog, variants))
   catalog.retire_all(changes.retired)
   changes
 }
@@ -78,7 +79,9 @@ pub fn preview(catalog: Catalog, variants: [Variant]) -> Changes fails LayoutErr
 
   listed = checked_names(catalog, variants)
   changed = changed_variants(catalog, variants)
-  free_words = catalog.free_words_after(changed)
+  needed = words_needed(changed, catalog.word_bits)
+  check_room(needed, catalog.space.free_words)
+
   names = changed.map(variant => variant.name)
   proof filter_same(
     catalog.encodings,
@@ -99,7 +102,7 @@ pub fn preview(catalog: Catalog, variants: [Variant]) -> Changes fails LayoutErr
     added: names.filter(name => not catalog.ids.has(name)),
     revised: names.filter(name => catalog.ids.has(name)),
     retired: dropped.map(encoding => encoding.name),
-    room: Room.new(free_words, catalog.word_bits),
+    room: Room.new(catalog.space.free_words - needed, catalog.word_bits),
   }
 }
 

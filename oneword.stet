@@ -12,11 +12,13 @@ pub module
 must only panic explicitly
 
 import ./block
-import ./catalog { Catalog, are_new }
+import ./catalog { Catalog }
 import ./continuity
 import ./encoding
+import ./extending { are_new }
 import ./following { can_follow, is_listed, is_matched, unmatched }
 import ./index { Index }
+import ./listing
 import ./renaming { can_rename }
 import ./room
 import ./saving
@@ -34,7 +36,7 @@ pub type Encoding = encoding.Encoding
 pub type Slot = slot.Slot
 pub type Room = room.Room
 pub type Changes = following.Changes
-pub type LayoutError = catalog.LayoutError
+pub type LayoutError = listing.LayoutError
 pub type PackError = encoding.PackError
 pub type LoadError = saving.LoadError
 pub type ContinuityError = continuity.ContinuityError
@@ -66,7 +68,7 @@ pub fn Layout.new(word_bits: WordBits, variants: [Variant]) -> Layout fails Layo
   }
 
   var first = Catalog.new(word_bits)
-  first.add_all(variants)
+  extending.check_and_add(edit first, variants)
   Layout { index: Index.new(first.encodings), catalog: first }
 }
 
@@ -135,7 +137,7 @@ pub fn Layout.extend(edit self, add: [Variant] = [], retire: [Text] = []) -> Roo
   }
 
   first_new = @catalog.encodings.size
-  @catalog.add_all(add)
+  extending.check_and_add(edit @catalog, add)
   @index.extend(@catalog.encodings, first_new)
   @catalog.retire_all(retire)
   @room()

@@ -8,9 +8,10 @@
 import json { Json }
 
 import ./block { Bits }
-import ./catalog { Catalog, LayoutError, WordBits, versions_rise }
+import ./catalog { Catalog, WordBits, versions_rise }
 import ./encoding { Encoding, binary_digits }
 import ./lemmas/replaying { listed_versions_fit, next_version_differs, versions_fix_the_layout }
+import ./listing { LayoutError, check_room, words_needed }
 import ./variant { Field, Variant, pattern_count }
 
 // `free_words` shows if versions are missing from the end of the list, which moves no other tag.
@@ -109,7 +110,10 @@ fn rebuild(saved: SavedLayout) -> Catalog fails LoadError {
 
   var catalog = Catalog.new(saved.word_bits)
   check_names(saved.variants, variants) catch e { fail :impossible(e) }
-  _ = catalog.free_words_after(variants) catch e { fail :impossible(e) }
+  check_room(words_needed(variants, saved.word_bits), catalog.space.free_words) catch e {
+    fail :impossible(e)
+  }
+
   for id, variant in variants {
     invariant catalog.word_bits == saved.word_bits and catalog.lists(variants[..id])
     invariant catalog.space.free_words == (1 << saved.word_bits) - pattern_count(variants[..id])
@@ -123,7 +127,7 @@ fn rebuild(saved: SavedLayout) -> Catalog fails LoadError {
 
     // No list could have made such a version, and `check_continues` relies on there being none.
     if catalog.has_as_newest(variant) { fail :wrong_versions(variant.name) }
-    catalog.add_version(variant)
+    catalog.add_unchecked(variant)
   }
 
   spec added = catalog
