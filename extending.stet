@@ -2,7 +2,7 @@
 
 import ./catalog { Catalog }
 import ./encoding { Encoding }
-import ./listing { LayoutError, check_room, words_needed }
+import ./listing { LayoutError, check_room, checked_names, words_needed }
 import ./variant { Variant, are_distinct, pattern_count }
 
 // Gives a tag to each of the variants, or else to none of them.
@@ -21,25 +21,18 @@ pub fn check_and_add(edit catalog: Catalog, variants: [Variant]) fails LayoutErr
       and catalog.space.free_words == (old catalog).space.free_words - pattern_count(variants)
   }
 
-  check_names(catalog, variants)
+  check_new_names(catalog, variants)
   check_room(words_needed(variants, catalog.word_bits), catalog.space.free_words)
   catalog.add_all_unchecked(variants)
 }
 
-fn check_names(catalog: Catalog, variants: [Variant]) fails LayoutError {
+// Every name must be new, so even a retired one is refused as taken.
+fn check_new_names(catalog: Catalog, variants: [Variant]) fails LayoutError {
   claim succeeds == are_new(variants, catalog.encodings)
 
-  var seen = Set<Text>()
-  for at, variant in variants {
-    invariant every i in 0..at { seen.has(variants[i].name) }
-    invariant every name in seen {
-      any i in 0..at { variants[i].name == name }
-    }
-
-    if catalog.ids.has(variant.name) or seen.has(variant.name) { fail :name_taken(variant.name) }
-    if variant.repeated_field() is some(field) { fail :repeated_field(variant.name, field) }
-    seen.add(variant.name)
-  }
+  _ = checked_names(variants, (at, is_repeated) => {
+    if is_repeated or catalog.ids.has(variants[at].name) { :taken } else { :allowed }
+  })
 }
 
 // Whether each variant has a name of its own, and so does each of its fields.

@@ -2,7 +2,7 @@
 
 import ./catalog { Catalog }
 import ./encoding { Encoding }
-import ./listing { LayoutError, check_room, words_needed }
+import ./listing { LayoutError, check_room, checked_names, words_needed }
 import ./room { Room }
 import ./variant { Variant, are_distinct, has_name, pattern_count }
 
@@ -77,7 +77,7 @@ pub fn preview(catalog: Catalog, variants: [Variant]) -> Changes fails LayoutErr
   claim succeeds == can_follow(catalog, variants)
   claim if succeeds { result.describe(catalog, variants) }
 
-  listed = checked_names(catalog, variants)
+  listed = listed_names(catalog, variants)
   changed = changed_variants(catalog, variants)
   needed = words_needed(changed, catalog.word_bits)
   check_room(needed, catalog.space.free_words)
@@ -121,21 +121,17 @@ fn changed_variants(catalog: Catalog, variants: [Variant]) -> List<Variant> {
   variants.filter(variant => not catalog.has_as_newest(variant))
 }
 
-fn checked_names(catalog: Catalog, variants: [Variant]) -> Set<Text> fails LayoutError {
+// A name may be new or in use, but not retired.
+fn listed_names(catalog: Catalog, variants: [Variant]) -> Set<Text> fails LayoutError {
   claim succeeds == are_listable(variants, catalog)
   claim if succeeds {
     every name: Text { result.has(name) == has_name(variants, name) }
   }
 
-  var seen = Set<Text>()
-  for variant in variants {
-    if seen.has(variant.name) { fail :name_taken(variant.name) }
-    if catalog.status(variant.name) is :retired(_) { fail :retired(variant.name) }
-    if variant.repeated_field() is some(field) { fail :repeated_field(variant.name, field) }
-    seen.add(variant.name)
-  }
-
-  seen
+  checked_names(variants, (at, is_repeated) => {
+    if is_repeated { return :taken }
+    if catalog.status(variants[at].name) is :retired(_) { :retired } else { :allowed }
+  })
 }
 
 // Whether a current version has the variant's name and fields.

@@ -2,7 +2,7 @@
 // followed list or a saved layout.
 
 import ./catalog { WordBits }
-import ./variant { Variant, pattern_count }
+import ./variant { Variant, has_name, pattern_count }
 
 pub type LayoutError =
   | name_taken(variant: Text)
@@ -24,6 +24,37 @@ LayoutError is Shown {
       :retired(variant) => "{variant} is listed, but it's retired for good"
     }
   }
+}
+
+pub type NameVerdict = allowed | taken | retired
+
+// Refuses the first variant that has a wrong name or a repeated field, and otherwise returns the
+// names. `judge` is given a variant's position, and whether an earlier one has its name.
+pub fn checked_names(variants: [Variant], judge: pure fn(Int, Bool) -> NameVerdict) -> Set<Text>
+    fails LayoutError {
+  claim succeeds == every at, variant in variants {
+    judge(at, has_name(variants[..at], variant.name)) is :allowed and variant.has_distinct_fields()
+  }
+
+  claim if succeeds {
+    every name: Text { result.has(name) == has_name(variants, name) }
+  }
+
+  var seen = Set<Text>()
+  for at, variant in variants {
+    invariant every name: Text { seen.has(name) == has_name(variants[..at], name) }
+
+    match judge(at, seen.has(variant.name)) {
+      :taken => fail :name_taken(variant.name)
+      :retired => fail :retired(variant.name)
+      :allowed => {}
+    }
+
+    if variant.repeated_field() is some(field) { fail :repeated_field(variant.name, field) }
+    seen.add(variant.name)
+  }
+
+  seen
 }
 
 // Returns how many words the variants would use. It fails if one of them is wider than a word.

@@ -11,7 +11,7 @@ import ./block { Bits }
 import ./catalog { Catalog, WordBits, versions_rise }
 import ./encoding { Encoding, binary_digits }
 import ./lemmas/replaying { listed_versions_fit, next_version_differs, versions_fix_the_layout }
-import ./listing { LayoutError, check_room, words_needed }
+import ./listing { LayoutError, check_room, checked_names, words_needed }
 import ./variant { Field, Variant, pattern_count }
 
 // `free_words` shows if versions are missing from the end of the list, which moves no other tag.
@@ -109,7 +109,7 @@ fn rebuild(saved: SavedLayout) -> Catalog fails LoadError {
   }
 
   var catalog = Catalog.new(saved.word_bits)
-  check_names(saved.variants, variants) catch e { fail :impossible(e) }
+  check_saved_names(saved.variants, variants) catch e { fail :impossible(e) }
   check_room(words_needed(variants, saved.word_bits), catalog.space.free_words) catch e {
     fail :impossible(e)
   }
@@ -170,22 +170,14 @@ fn rebuild(saved: SavedLayout) -> Catalog fails LoadError {
 
 // Only a later version may repeat a name, so two variants that were given one name aren't taken for
 // versions of one.
-fn check_names(saved: [SavedVariant], variants: [Variant]) fails LayoutError {
-  proved require saved.size == variants.size
+fn check_saved_names(saved: [SavedVariant], variants: [Variant]) fails LayoutError {
+  require saved.size == variants.size
 
   claim succeeds == are_well_named(saved, variants)
 
-  var seen = Set<Text>()
-  for id, variant in variants {
-    invariant every i in 0..id { seen.has(variants[i].name) }
-    invariant every name in seen {
-      any i in 0..id { variants[i].name == name }
-    }
-
-    if saved[id].version is none and seen.has(variant.name) { fail :name_taken(variant.name) }
-    if variant.repeated_field() is some(field) { fail :repeated_field(variant.name, field) }
-    seen.add(variant.name)
-  }
+  _ = checked_names(variants, (id, is_repeated) => {
+    if is_repeated and saved[id].version is none { :taken } else { :allowed }
+  })
 }
 
 fn saved_variant(encoding: Encoding) -> SavedVariant {
