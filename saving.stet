@@ -10,7 +10,9 @@ import json { Json }
 import ./block { Bits }
 import ./catalog { Catalog, WordBits, versions_rise }
 import ./encoding { Encoding, binary_digits }
-import ./lemmas/replaying { listed_versions_fit, next_version_differs, versions_fix_the_layout }
+import ./lemmas/replaying {
+  listed_versions_fit, no_catalog_repeats_a_version, versions_fix_the_layout,
+}
 import ./listing { LayoutError, check_room, checked_names, words_needed }
 import ./variant { Field, Variant, pattern_count }
 
@@ -90,94 +92,124 @@ fn rebuild(saved: SavedLayout) -> Catalog fails LoadError {
     if saved.describes(original) { succeeds and result.is_same_as(original) }
   }
 
-  variants = saved.variants.map(listed_variant)
+  versions = saved.variants.map(name_and_fields)
+  check_possible(saved, versions) catch e { fail :impossible(e) }
 
-  // If some layout was saved as this, its versions fit again, and get the same tags again.
-  prove every original: Catalog {
-    if saved.describes(original) { original.lists(variants) }
-  }
+  var catalog = lay_out(saved.word_bits, versions)
+  retire_as_saved(edit catalog, saved)
+  check_agreement(saved, catalog)
+  catalog
+}
 
-  prove every original: Catalog {
-    if saved.describes(original) {
-      are_well_named(saved.variants, variants) and pattern_count(variants) <= 1 << saved.word_bits
-    }
+fn check_possible(saved: SavedLayout, versions: [Variant]) fails LayoutError {
+  require saved.variants.size == versions.size
+
+  spec fits = pattern_count(versions) <= 1 << saved.word_bits
+
+  claim succeeds == (are_well_named(saved.variants, versions) and fits)
+  claim every original: Catalog {
+    if saved.describes(original) and original.lists(versions) { succeeds }
   } by {
-    if saved.describes(original) {
-      listed_versions_fit(original, variants)
+    if saved.describes(original) and original.lists(versions) {
+      listed_versions_fit(original, versions)
       versions_rise(original)
     }
   }
 
-  var catalog = Catalog.new(saved.word_bits)
-  check_saved_names(saved.variants, variants) catch e { fail :impossible(e) }
-  check_room(words_needed(variants, saved.word_bits), catalog.space.free_words) catch e {
-    fail :impossible(e)
-  }
-
-  for id, variant in variants {
-    invariant catalog.word_bits == saved.word_bits and catalog.lists(variants[..id])
-    invariant catalog.space.free_words == (1 << saved.word_bits) - pattern_count(variants[..id])
-    invariant every _, newest in catalog.ids { not catalog.encodings[newest].is_retired }
-
-    prove every original: Catalog {
-      if saved.describes(original) { not catalog.has_as_newest(variant) }
-    } by {
-      if saved.describes(original) { next_version_differs(original, catalog, variants) }
-    }
-
-    // No list could have made such a version, and `check_continues` relies on there being none.
-    if catalog.has_as_newest(variant) { fail :wrong_versions(variant.name) }
-    catalog.add_unchecked(variant)
-  }
-
-  spec added = catalog
-  prove every original: Catalog {
-    if saved.describes(original) { added.reads_like(original) }
-  } by {
-    if saved.describes(original) { versions_fix_the_layout(added, original, variants) }
-  }
-
-  prove every original: Catalog {
-    if saved.describes(original) {
-      every id, encoding in added.encodings {
-        if encoding.is_retired { original.encodings[id].is_retired }
-      }
-    }
-  }
-
-  for id, variant in saved.variants {
-    invariant catalog.reads_like(added)
-    invariant every i in 0..id { saved.variants[i].describes(catalog.encodings[i]) }
-    invariant every i in id..variants.size {
-      catalog.encodings[i].is_retired == added.encodings[i].is_retired
-    }
-
-    // An older version is retired already, and its name means the newest.
-    if variant.is_retired and catalog.encodings[id].is_current() { catalog.retire(variant.name) }
-
-    expected = saved_variant(catalog.encodings[id])
-    if variant.version != expected.version or variant.is_retired != expected.is_retired {
-      fail :wrong_versions(variant.name)
-    }
-
-    if variant != expected { fail :moved(variant.name) }
-  }
-
-  free_words = catalog.space.free_words
-  if saved.free_words != free_words { fail :wrong_room(saved.free_words, free_words) }
-  catalog
+  check_saved_names(saved.variants, versions)
+  check_room(words_needed(versions, saved.word_bits), i128(1) << saved.word_bits)
 }
 
 // Only a later version may repeat a name, so two variants that were given one name aren't taken for
 // versions of one.
-fn check_saved_names(saved: [SavedVariant], variants: [Variant]) fails LayoutError {
-  require saved.size == variants.size
+fn check_saved_names(saved: [SavedVariant], versions: [Variant]) fails LayoutError {
+  require saved.size == versions.size
 
-  claim succeeds == are_well_named(saved, variants)
+  claim succeeds == are_well_named(saved, versions)
 
-  _ = checked_names(variants, (id, is_repeated) => {
+  _ = checked_names(versions, (id, is_repeated) => {
     if is_repeated and saved[id].version is none { :taken } else { :allowed }
   })
+}
+
+// Gives each version its number and its tag again, and leaves every variant in use.
+fn lay_out(word_bits: WordBits, versions: [Variant]) -> Catalog fails LoadError {
+  proved require every version in versions { version.has_distinct_fields() }
+  proved require pattern_count(versions) <= 1 << word_bits
+
+  claim if succeeds { result.word_bits == word_bits and result.lists(versions) }
+  claim if succeeds {
+    every _, newest in result.ids { not result.encodings[newest].is_retired }
+  }
+
+  claim every original: Catalog {
+    if original.word_bits == word_bits and original.lists(versions) {
+      succeeds and result.reads_like(original)
+    }
+  } by {
+    if succeeds and original.word_bits == word_bits and original.lists(versions) {
+      versions_fix_the_layout(result, original, versions)
+    }
+  }
+
+  var catalog = Catalog.new(word_bits)
+  for id, version in versions {
+    invariant catalog.word_bits == word_bits and catalog.lists(versions[..id])
+    invariant catalog.space.free_words == (1 << word_bits) - pattern_count(versions[..id])
+    invariant every _, newest in catalog.ids { not catalog.encodings[newest].is_retired }
+
+    proof no_catalog_repeats_a_version(catalog, versions)
+
+    // No list could have made such a version, and `check_continues` relies on there being none.
+    if catalog.has_as_newest(version) { fail :wrong_versions(version.name) }
+    catalog.add_unchecked(version)
+  }
+
+  catalog
+}
+
+// Retires each variant whose newest version was saved as retired.
+fn retire_as_saved(edit catalog: Catalog, saved: SavedLayout) {
+  proved require saved.variants.size == catalog.encodings.size
+  proved require every id, version in saved.variants { version.name == catalog.encodings[id].name }
+
+  spec before = (old catalog).encodings
+
+  claim catalog.reads_like(old catalog)
+  claim every id, each in catalog.encodings {
+    each.is_retired == (before[id].is_retired or saved.variants[id].is_retired)
+  }
+
+  for id, version in saved.variants {
+    invariant catalog.reads_like(old catalog)
+    invariant every i, each in catalog.encodings {
+      each.is_retired == (before[i].is_retired or (i < id and saved.variants[i].is_retired))
+    }
+
+    if version.is_retired and catalog.encodings[id].is_current() { catalog.retire(version.name) }
+  }
+}
+
+// Fails at the lowest id where the two differ, and after that if their room does.
+fn check_agreement(saved: SavedLayout, catalog: Catalog) fails LoadError {
+  proved require saved.word_bits == catalog.word_bits
+  proved require saved.variants.size == catalog.encodings.size
+
+  claim succeeds == saved.describes(catalog)
+
+  for id, found in saved.variants {
+    invariant every i in 0..id { saved.variants[i].describes(catalog.encodings[i]) }
+
+    expected = saved_variant(catalog.encodings[id])
+    if found.version != expected.version or found.is_retired != expected.is_retired {
+      fail :wrong_versions(found.name)
+    }
+
+    if found != expected { fail :moved(found.name) }
+  }
+
+  free_words = catalog.space.free_words
+  if saved.free_words != free_words { fail :wrong_room(saved.free_words, free_words) }
 }
 
 fn saved_variant(encoding: Encoding) -> SavedVariant {
@@ -196,14 +228,14 @@ fn saved_variant(encoding: Encoding) -> SavedVariant {
   }
 }
 
-fn listed_variant(saved: SavedVariant) -> Variant {
+fn name_and_fields(saved: SavedVariant) -> Variant {
   Variant(saved.name, saved.fields.map(field => Field(field.name, field.bits)))
 }
 
-spec fn are_well_named(saved: [SavedVariant], variants: [Variant]) -> Bool {
-  saved.size == variants.size and every j, variant in variants {
-    variant.has_distinct_fields()
-      and (saved[j].version is not none or every i in 0..j { variants[i].name != variant.name })
+spec fn are_well_named(saved: [SavedVariant], versions: [Variant]) -> Bool {
+  saved.size == versions.size and every j, each in versions {
+    each.has_distinct_fields()
+      and (saved[j].version is not none or every i in 0..j { versions[i].name != each.name })
   }
 }
 

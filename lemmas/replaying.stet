@@ -21,6 +21,19 @@ pub proof fn next_version_differs(whole: Catalog, start: Catalog, versions: [Var
   }
 }
 
+// So if the next version has its name's newest fields, no catalog has these versions.
+pub proof fn no_catalog_repeats_a_version(start: Catalog, versions: [Variant]) {
+  spec id = start.encodings.size
+
+  require id < versions.size, start.lists(versions[..id])
+
+  claim every whole: Catalog {
+    if whole.lists(versions) { not start.has_as_newest(versions[id]) }
+  } by {
+    if whole.lists(versions) { next_version_differs(whole, start, versions) }
+  }
+}
+
 // If the first `count` versions have the same names, they have the same numbers.
 pub proof fn names_fix_the_versions(a: Catalog, b: Catalog, count: Int) {
   require 0 <= count <= a.encodings.size, count <= b.encodings.size
