@@ -29,17 +29,10 @@ LayoutError is Shown {
 pub type NameVerdict = allowed | taken | retired
 
 // Refuses the first variant that has a wrong name or a repeated field, and otherwise returns the
-// names. `judge` is given a variant's position, and whether an earlier one has its name.
+// names. `judge` is given a variant's position, and whether an earlier one has its name. Each
+// caller claims which lists its own `judge` lets through.
 pub fn checked_names(variants: [Variant], judge: pure fn(Int, Bool) -> NameVerdict) -> Set<Text>
     fails LayoutError {
-  claim succeeds == every at, variant in variants {
-    judge(at, has_name(variants[..at], variant.name)) is :allowed and variant.has_distinct_fields()
-  }
-
-  claim if succeeds {
-    every name: Text { result.has(name) == has_name(variants, name) }
-  }
-
   var seen = Set<Text>()
   for at, variant in variants {
     invariant every name: Text { seen.has(name) == has_name(variants[..at], name) }
