@@ -326,12 +326,24 @@ pub fn retired_words_never_return(
 ) -> Bool {
   claim result
 
-  first = copy layout
-  meant = first.unpack(word) else return true
-  if not meant.is_retired() { return true }
+  if layout.unpack(word)?.is_retired() != true { return true }
+  is_not_packed_after(layout, word, steps, id, values)
+}
+
+// Takes the steps, and returns whether packing the values then gives another word, or is refused.
+fn is_not_packed_after(
+  take layout: Layout,
+  word: u64,
+  steps: [Step],
+  id: Id,
+  values: [u64],
+) -> Bool {
+  proved require any each in layout.encodings() { each.owns(word) and each.is_retired }
+
+  claim result
 
   for step in steps {
-    invariant layout.encodings()[meant.id].owns(word) and layout.encodings()[meant.id].is_retired
+    invariant any each in layout.encodings() { each.owns(word) and each.is_retired }
 
     take_step(edit layout, step) catch _ { return false }
   }
@@ -367,21 +379,13 @@ pub fn checked_retired_words_never_return(
   claim result
 
   later.check_continues(earlier) catch _ { return true }
-  meant = earlier.unpack(word) else return true
-  if not meant.is_retired() { return true }
-
-  for step in steps {
-    invariant later.encodings()[meant.id].owns(word) and later.encodings()[meant.id].is_retired
-
-    take_step(edit later, step) catch _ { return false }
-  }
-
-  packed = later.pack_id(id, values) catch _ { return true }
-  packed != word
+  if earlier.unpack(word)?.is_retired() != true { return true }
+  is_not_packed_after(later, word, steps, id, values)
 }
 
-// Any run of extensions, lists and releases passes the check.
-pub fn extensions_pass_the_check(earlier: Layout, steps: [Step]) -> Bool {
+// A layout's descendants are made from it by any run of extensions, followed lists and releases.
+// They all pass the check.
+pub fn descendants_pass_the_check(earlier: Layout, steps: [Step]) -> Bool {
   proved require has_no_rename(steps)
 
   claim result
@@ -399,7 +403,7 @@ pub fn extensions_pass_the_check(earlier: Layout, steps: [Step]) -> Bool {
 
 // Nothing else passes. If the check does, a list for each new version and then one extension turn
 // the earlier layout into the later.
-pub fn only_extensions_pass_the_check(later: Layout, take earlier: Layout) -> Bool {
+pub fn only_descendants_pass_the_check(later: Layout, take earlier: Layout) -> Bool {
   claim result
 
   later.check_continues(earlier) catch _ { return true }
