@@ -1,9 +1,9 @@
 // Adding a catalog's versions to an empty one, in order, gives the same catalog. Loading and
 // `check_continues` both rely on that.
 
-import /catalog { Catalog, is_unused }
-import /encoding { fields_fix_the_slots }
-import /variant { Variant, pattern_count }
+import ../catalog { Catalog, is_unused }
+import ../encoding { fields_fix_the_slots }
+import ../variant { Variant, pattern_count }
 
 // If a catalog's versions are added to another in turn, none has its name's newest fields.
 pub proof fn next_version_differs(whole: Catalog, start: Catalog, versions: [Variant]) {
