@@ -308,7 +308,7 @@ The check:
 - That the first two programs above don't replace a saved layout, or lose an extension when two run at once, and that the third fails with the reason. That the fourth can be run twice, even at once, and retires only quit, or else names every other variant that would go and changes nothing. That the fifth fails until the fourth has been run. That the sixth changes only the field's name in the saved text, and that the seventh then passes.
 - That with the .gitattributes above, Git stops when two branches have changed a layout in different ways, and merges cleanly when only one has. Nine changes are tried against each other.
 - That 16,384 variants take at most 50 times as long to add and retire in small calls as in one.
-- That a larger batch takes at most five times as long as any smaller one to add the same variants, and gives the same saved text. That's tried with 65,536 variants in five orders of widths, at seven sizes of batch, and with 262,144 of drawn widths, at four.
+- That a larger batch takes at most five times as long as any smaller one to add the same variants, and gives the same saved text. That's tried with 65,536 variants in six orders of widths, at seven sizes of batch, and with 262,144 of drawn widths, at four.
 - That `check_continues` takes less time than loading its two layouts, with up to 65,536 variants or fields.
 - That following a list and upgrading a word of each revised variant take at most 50 times as long as making the layout, with 262,144 variants or 65,536 fields.
 - That a rename takes less time than loading the layout, with 65,536 variants or fields, or 10,000 versions. So does a rename in each of 65,536 variants that were never revised.

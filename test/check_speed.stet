@@ -1,7 +1,7 @@
-// Checks that `check_continues` takes less time than loading the two layouts. It compares two
-// times, so that the machine's speed doesn't matter.
+// Checks that `check_continues` takes less time than loading the two layouts.
 
 import oneword { Field, Layout, Variant }
+import ./support/timing { passes_in_three_tries }
 
 fn is_check_quicker(later_text: Str, earlier_text: Str) -> Bool {
   start = Clock.monotonic()
@@ -21,8 +21,7 @@ fn main() {
     _ = layout.extend(add: [Variant("added")], retire: variants.map(variant => variant.name))
     later = layout.save()
 
-    // Other work on the machine can hold up one try, but slow code fails them all.
-    if not [1, 2, 3].any(_ => is_check_quicker(later, earlier)) {
+    if not passes_in_three_tries(() => is_check_quicker(later, earlier)) {
       panic("the check is slow with {variant_count} variants of {field_count} fields")
     }
   }

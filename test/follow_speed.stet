@@ -1,7 +1,8 @@
 // Follows lists of many variants and of many fields, and brings their words up to date. Each time
-// is compared with that of making the layout, so that the machine's speed doesn't matter.
+// is compared with that of making the layout.
 
 import oneword { Field, Layout, Variant }
+import ./support/timing { passes_in_three_tries }
 
 const max_slowdown = 50
 
@@ -50,8 +51,7 @@ fn check_many_versions(count: Int) {
 
 fn main() {
   for (variant_count, field_count) in [(262_144, 3), (4, 65_536)] {
-    // Other work on the machine can hold up one try, but slow code fails them all.
-    if not [1, 2, 3].any(_ => is_quick(variant_count, field_count)) {
+    if not passes_in_three_tries(() => is_quick(variant_count, field_count)) {
       panic("following is slow with {variant_count} variants of {field_count} fields")
     }
   }

@@ -1,31 +1,11 @@
 // Checks that adding the same variants in larger batches isn't much slower, and gives the same
-// layout. It compares two times, so that the machine's speed doesn't matter.
+// layout.
 
-import random
-
-import oneword { Field, Layout, Variant }
+import oneword { Layout, Variant }
+import ./support/timing { passes_in_three_tries }
+import ./support/widths { Widths }
 
 const max_slowdown = 5
-
-// The order of the widths decides where each new tag falls among the old ones.
-type Widths = drawn | equal | rising | wide_then_narrow | seldom_narrow
-
-fn Widths.variants(self, count: Size) -> List<Variant> {
-  var rng = random.new(1)
-  List.filled_by(count, id => {
-    bits = match self {
-      :drawn => 1 + rng.below(32)
-      :equal => 8
-      :rising => id * 40 / count
-      // In these two, the first variant leaves a hole, so the narrow tags come before the wide
-      // ones.
-      :wide_then_narrow => if 0 < id < count / 2 { 40 } else { 0 }
-      :seldom_narrow => if id % 100 == 0 { 0 } else { 40 }
-    }
-
-    Variant("v{id}", [Field("value", bits)])
-  })
-}
 
 fn add_in_batches(variants: [Variant], per_call: Int) -> (Layout, Duration) {
   start = Clock.monotonic()
@@ -35,9 +15,8 @@ fn add_in_batches(variants: [Variant], per_call: Int) -> (Layout, Duration) {
   (layout, Clock.monotonic() - start)
 }
 
-// Other work on the machine can hold up one try, but slow code fails them all.
 fn keeps_up(variants: [Variant], larger: Int, smaller: Int) -> Bool {
-  [1, 2, 3].any(_ => {
+  passes_in_three_tries(() => {
     add_in_batches(variants, larger).1 <= add_in_batches(variants, smaller).1 * max_slowdown
   })
 }

@@ -1,7 +1,8 @@
 // Renames a field among many variants, many fields and many versions. Each time is compared with
-// that of loading the layout, so that the machine's speed doesn't matter.
+// that of loading the layout.
 
 import oneword { Field, Layout, Variant }
+import ./support/timing { passes_in_three_tries }
 
 fn saved_layout(variant_count: Size, field_count: Size, version_count: Size) -> Text {
   var layout = Layout.new(64, [])
@@ -45,15 +46,14 @@ fn is_quick_in_every_variant(text: Str) -> Bool {
 
 fn main() {
   for (variants, fields, versions) in [(65_536, 3, 2), (1, 65_536, 3), (1, 3, 10_000)] {
-    // Other work on the machine can hold up one try, but slow code fails them all.
     text = saved_layout(variants, fields, versions)
-    if not [1, 2, 3].any(_ => is_quick(text)) {
+    if not passes_in_three_tries(() => is_quick(text)) {
       panic("renaming is slow with {variants} variants, {fields} fields and {versions} versions")
     }
   }
 
   unrevised = saved_layout(65_536, 3, 1)
-  if not [1, 2, 3].any(_ => is_quick_in_every_variant(unrevised)) {
+  if not passes_in_three_tries(() => is_quick_in_every_variant(unrevised)) {
     panic("renaming a field of every variant is slow")
   }
 }
