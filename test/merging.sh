@@ -1,23 +1,13 @@
 #!/bin/sh
 # Checks that with the setting in README.md, Git never merges two branches' saved layouts.
-set -eu
+. test/support/common.sh
 
 if ! command -v git > /dev/null; then
   echo "git isn't installed" > "$SKIP_FILE"
   exit 0
 fi
 
-package=$PWD
-work=$(mktemp -d)
-trap 'rm -rf "$work"' EXIT
-stet build test/merging/change.stet --dev -o "$work/change" > "$work/stet.log" 2>&1 ||
-  { cat "$work/stet.log" >&2; exit 1; }
-
-status=0
-report() {
-  echo "$1" >&2
-  status=1
-}
+build_change
 
 # Only the README's setting may count, and only this repository may change.
 unset $(git rev-parse --local-env-vars)
@@ -29,19 +19,32 @@ git config user.name tester
 git config user.email tester@example.com
 
 awk '/^```/ { inside = /gitattributes/; next } inside' "$package/README.md" > .gitattributes
-../change create
+change create
 cp events.json released.json
 git add .
 git commit -qm base
 
-# Each change has a branch, which also releases it.
-changes="add_pause add_zoom rename_x retire_click retire_quit retire_key widen_key follow_list swap_fields"
-for change in $changes; do
-  git checkout -qb $change base
-  ../change $change
+# Makes a branch that has the changes after its name, and also releases them.
+branches=
+branch() {
+  name=$1
+  shift
+  git checkout -qb "$name" base
+  change "$@"
   cp events.json released.json
-  git commit -qam $change
-done
+  git commit -qam "$name"
+  branches="$branches $name"
+}
+
+branch add_pause add:pause
+branch add_zoom add:zoom:4
+branch rename_x rename:click:x:left
+branch retire_click retire:click
+branch retire_quit retire:quit
+branch retire_key retire:key
+branch widen_key widen_key
+branch follow_list follow_list
+branch swap_fields rename:key:code:spare rename:key:modifiers:code rename:key:spare:modifiers
 
 git checkout -qb other_work base
 echo text > other.txt
@@ -56,8 +59,8 @@ merge() {
 }
 
 # Whatever two branches changed, the merge stops at both files, and leaves them as ours had them.
-for ours in $changes; do
-  for theirs in $changes; do
+for ours in $branches; do
+  for theirs in $branches; do
     [ $ours != $theirs ] || continue
     merge $ours $theirs || true
     if [ "$(git diff --name-only --diff-filter=U | tr '\n' ' ')" != "events.json released.json " ]; then

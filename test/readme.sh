@@ -3,39 +3,23 @@
 # one, that the third catches one that doesn't continue the last release's, that the fourth can be
 # run twice and retires only what it means to, that the fifth catches a layout that doesn't match
 # its list, and that the last two rename a field and check the result against an earlier release.
-set -eu
-
-package=$PWD
-work=$(mktemp -d)
-trap 'rm -rf "$work"' EXIT
-cd "$work"
-
-status=0
-report() {
-  echo "$1" >&2
-  status=1
-}
+. test/support/common.sh
 
 # Prints the README's nth program.
 example() {
   awk -v n="$1" '/^```/ { inside = /stet/ && ++seen == n; next } inside' "$package/README.md"
 }
 
-# Runs stet in the user's project, and only shows what it printed if it fails.
-user_stet() {
-  (cd user && stet "$@") > stet.log 2>&1 || { cat stet.log >&2; exit 1; }
-}
-
 # Builds the program on standard input under the given name.
 build() {
   cat > user/src/main.stet
-  user_stet needs src/main.stet --fix
-  user_stet build src/main.stet --dev -o "../$1"
+  stet_in user needs src/main.stet --fix
+  stet_in user build src/main.stet --dev -o "../$1"
 }
 
 mkdir user
-user_stet new . tool empty
-user_stet add "$package" local/oneword
+stet_in user new . tool empty
+stet_in user add "$package" local/oneword
 example 1 | build create
 example 2 | build add_scroll
 example 2 | sed 's/"scroll"/"zoom"/' | build add_zoom
@@ -45,31 +29,7 @@ example 4 | sed 's/Variant("key"/Variant("Key"/' | build follow_typo
 example 5 | build start
 example 6 | build rename
 example 7 | build check_renamed
-
-# Changes events.json by its arguments: +NAME adds a variant, +NAME:BITS one with a field, and -NAME
-# retires one. The argument "new" first replaces the layout with an empty one.
-build change <<'END'
-import io
-import local/oneword { Field, Layout, Variant }
-
-fn main() {
-  var layout = Layout.load(io.read("events.json"))
-  for arg in Env.args() {
-    word = "{arg}"
-    if word == "new" {
-      layout = Layout.new(16, [])
-    } else if word.strip_prefix("-") is some(name) {
-      _ = layout.extend(retire: [name])
-    } else if word.strip_prefix("+") is some(variant) {
-      parts = variant.split(':').list()
-      fields = parts[1..].map(bits => Field("by", bits.to_int() else 0))
-      _ = layout.extend(add: [Variant(parts[0], fields)])
-    }
-  }
-
-  io.save("events.json", layout.save())
-}
-END
+build_change
 
 [ "$(./create)" = "8141 is key [1, 65]" ] || report "the first program printed something else"
 [ "$(./add_scroll)" = "24575 of 65536 words free, for a payload of up to 14 bits" ] ||
@@ -169,26 +129,27 @@ refuses_to_retire follow_typo key
 if grep -q quit follow.err; then report "quit was named, though it's meant to be retired"; fi
 
 cp first.json events.json
-./change +zoom:4 +pause
+change add:zoom:4 add:pause
 refuses_to_retire follow zoom pause
 
 # None of these is in the list, and each may be absent, in use or retired. Only quit may go.
 for mix in $(seq 0 242); do
-  changes=new
+  changes=
   unmeant=
   digits=$mix
   for name in Key qui quit quitting zoom; do
     case $((digits % 3)) in
       1)
-        changes="$changes +$name"
+        changes="$changes add:$name"
         [ $name = quit ] || unmeant="$unmeant $name"
         ;;
-      2) changes="$changes +$name -$name" ;;
+      2) changes="$changes add:$name retire:$name" ;;
     esac
     digits=$((digits / 3))
   done
 
-  ./change $changes
+  rm events.json
+  change $changes
   if [ -n "$unmeant" ]; then
     refuses_to_retire follow $unmeant
   else
@@ -198,7 +159,7 @@ done
 
 # These are too many for one line of the log.
 cp first.json events.json
-./change $(seq -f +variant_%g 500)
+change $(seq -f add:variant_%g 500)
 refuses_to_retire follow $(seq -f variant_%g 500)
 
 cp followed.json events.json
