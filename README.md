@@ -7,6 +7,7 @@ Add it to a program with `stet add DIR local/oneword`, where DIR is this folder.
 Make a layout once, and save it:
 
 ```stet
+// src/create.stet
 import io
 import local/oneword { Field, Layout, Variant }
 
@@ -44,6 +45,7 @@ If a check fails, start again from the other branch's file. If both branches sto
 Once it's saved, **load the layout and extend it,** or have it [follow your list](#following-your-list). A new layout from an edited list knows nothing of the old tags.
 
 ```stet
+// src/add_scroll.stet
 import io
 import local/oneword { Field, Layout, Variant }
 
@@ -60,11 +62,12 @@ fn main() {
 }
 ```
 
-Each of those two programs is run once, and fails without changing the file if it's run again. A program that only packs and unpacks words just calls `Layout.load`.
+Each of create and add_scroll is run once, and fails without changing the file if it's run again. A program that only packs and unpacks words just calls `Layout.load`.
 
 At each release, keep a copy of events.json as released.json. Before the next one, **check that your layout continues it:**
 
 ```stet
+// src/check_release.stet
 import io
 import local/oneword { Layout }
 
@@ -81,9 +84,10 @@ If events.json was edited, or was extended from an old copy, this exits with 1 a
 The check knows only the two layouts that it's given. It can't tell whether released.json is really your last release's, or was edited too. Nor does it protect words that were stored with some other layout, such as one from a branch or from between two releases, unless you check against that one as well.
 
 ## Following your list
-If your variants are listed in your source, `follow` works out what to add, revise and retire. **Retiring is for good,** and `follow` retires whatever is left out, even by a typo or because the list is out of date. So name the variants that you mean to retire, and save nothing if any other would go. This program updates the events.json that the first one made, and can be run again and again:
+If your variants are listed in your source, `follow` works out what to add, revise and retire. **Retiring is for good,** and `follow` retires whatever is left out, even by a typo or because the list is out of date. So name the variants that you mean to retire, and save nothing if any other would go. The program follow_list updates the events.json that create made, and can be run again and again:
 
 ```stet
+// src/follow_list.stet
 import io
 import local/oneword { Field, Layout, Variant }
 
@@ -129,6 +133,7 @@ With key spelled Key, it prints `won't retire key`, exits with 1 and leaves the 
 **An out-of-date list can still revise variants back to their old fields,** which uses up room. So follow your list once for each release, and at startup only check that there's nothing to change:
 
 ```stet
+// src/check_list.stet
 import io
 import local/oneword { Field, Layout, Variant }
 
@@ -165,6 +170,7 @@ An older version keeps its id, its tag and the room that it used. Its words stil
 `rename_field` gives a field a new name in every version of its variant that has it, so your readers need only one name for old and new words. It makes no version, moves no bit and uses no room. Run this once:
 
 ```stet
+// src/rename_code.stet
 import io
 import local/oneword { Layout }
 
@@ -187,6 +193,7 @@ fn main() {
 The saved text has no record of the old name, and `check_continues` compares field names. So **to check against a release from before a rename, load it and make the same rename in it first:**
 
 ```stet
+// src/check_renamed.stet
 import io
 import local/oneword { Layout }
 
@@ -305,7 +312,9 @@ The check:
 - Which error a refusal gives, apart from packing's `:retired` and `:replaced`. That includes which reason and variant a failed check names, which field and value `upgrade` names, and that `preview` gives the same error as `follow`.
 - The text of each error, of a `Room` and of `Changes`.
 - That a file with one wrong byte is refused, or else differs only in a name. One file is tried, with ten wrong bytes at each position.
-- That the first two programs above don't replace a saved layout, or lose an extension when two run at once, and that the third fails with the reason. That the fourth can be run twice, even at once, and retires only quit, or else names every other variant that would go and changes nothing. That the fifth fails until the fourth has been run. That the sixth changes only the field's name in the saved text, and that the seventh then passes.
+- That create and add_scroll don't replace a saved layout, or lose an extension when two run at once, and that check_release fails with the reason.
+- That follow_list can be run twice, even at once, and retires only quit, or else names every other variant that would go and changes nothing. That check_list fails until follow_list has been run.
+- That rename_code changes only the field's name in the saved text, and that check_renamed then passes.
 - That with the .gitattributes above, Git stops when two branches have changed a layout in different ways, and merges cleanly when only one has. Nine changes are tried against each other.
 - That 16,384 variants take at most 50 times as long to add and retire in small calls as in one.
 - That a larger batch takes at most five times as long as any smaller one to add the same variants, and gives the same saved text. That's tried with 65,536 variants in six orders of widths, at seven sizes of batch, and with 262,144 of drawn widths, at four.

@@ -12,8 +12,9 @@ mkdir programs
 PATH="$work/programs:$PATH"
 
 status=0
+case_title=
 report() {
-  echo "$1" >&2
+  echo "${case_title:+$case_title: }$1" >&2
   status=1
 }
 
