@@ -1,5 +1,7 @@
 import oneword { Changes, Field, Layout, LayoutError, Variant }
-import ./samples { click, events, followed, key, narrowed, quit, scroll, sized, tags, widened }
+import ./samples {
+  click, events, followed, key, moves, narrowed, quit, scroll, sized, tags, widened,
+}
 
 // Follows the list, and checks that a preview says the same.
 fn changes_of(take layout: Layout, variants: [Variant]) -> Changes {
@@ -66,6 +68,15 @@ test "other names, order or widths of fields are a revision" {
   )
 
   expect changes_of(events(), [click(), Variant("key", fields), quit()]).revised == ["key"]
+}
+
+test "after fields are reordered, each word's values come in its own version's order" {
+  (x, y) = (Field("x", 4), Field("y", 4))
+  layout = moves([[x, y], [y, x]])
+  expect layout.pack("move", [3, 9]) == 0x0139
+  expect layout.unpack(each(0x0039, 0x0139))?.fields() == [3, 9]
+  expect layout.unpack(0x0039)?.field("x") == 3 and layout.unpack(0x0139)?.field("y") == 3
+  expect layout.unpack(layout.upgrade(0x0039))?.fields() == [9, 3]
 }
 
 test "going back to earlier fields makes one more version" {
