@@ -8,7 +8,7 @@
 import json { Json }
 
 import ./block { Bits }
-import ./catalog { Catalog, WordBits, versions_rise }
+import ./catalog { Catalog, WordBits }
 import ./encoding { Encoding, binary_digits }
 import ./lemmas/replaying {
   listed_versions_fit, no_catalog_repeats_a_version, versions_fix_the_layout,
@@ -112,7 +112,6 @@ fn check_possible(saved: SavedLayout, versions: [Variant]) fails LayoutError {
   } by {
     if saved.describes(original) and original.lists(versions) {
       listed_versions_fit(original, versions)
-      versions_rise(original)
     }
   }
 
@@ -198,8 +197,6 @@ fn check_agreement(saved: SavedLayout, catalog: Catalog) fails LoadError {
   claim succeeds == saved.describes(catalog)
 
   for id, found in saved.variants {
-    invariant every i in 0..id { saved.variants[i].describes(catalog.encodings[i]) }
-
     expected = saved_variant(catalog.encodings[id])
     if found.version != expected.version or found.is_retired != expected.is_retired {
       fail :wrong_versions(found.name)

@@ -63,7 +63,7 @@ proof fn no_version_is_skipped(catalog: Catalog, id: Int) {
 }
 
 // Of two versions of a name, the one with the higher id has the higher number.
-pub proof fn versions_rise(catalog: Catalog) {
+proof fn versions_rise(catalog: Catalog) {
   claim every j, later in catalog.encodings {
     every i in 0..j {
       catalog.encodings[i].name != later.name or catalog.encodings[i].version < later.version
