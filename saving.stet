@@ -131,8 +131,9 @@ fn check_saved_names(saved: [SavedVariant], versions: [Variant]) fails LayoutErr
   })
 }
 
-// Gives each version its number and its tag again, and leaves every variant in use.
-fn lay_out(word_bits: WordBits, versions: [Variant]) -> Catalog fails LoadError {
+// Gives each version its number and its tag again, and leaves every variant in use. It takes the
+// list, since borrowing it made a large load need more memory, and up to a fifth more time.
+fn lay_out(word_bits: WordBits, take versions: List<Variant>) -> Catalog fails LoadError {
   proved require every version in versions { version.has_distinct_fields() }
   proved require pattern_count(versions) <= 1 << word_bits
 
